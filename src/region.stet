@@ -1,0 +1,126 @@
+// Checks the caller's flat arrays, and turns them into the form that the other modules work on.
+
+// The statistics are worked out in floats, which lose too many digits on totals far beyond this.
+pub const max_total = 1_000_000_000_000
+
+// A number of people or of signatures.
+pub type Count = Int where 0 <= it <= max_total
+
+// The caller's arrays. Districts are numbered from 0, and the neighbors of district d are
+// `neighbors[neighbor_starts[d]..neighbor_starts[d + 1]]`.
+pub data Districts {
+  signatures: [Int],
+  populations: [Int],
+  neighbor_starts: [Int],
+  neighbors: [Int],
+}
+
+// The districts that one district lists.
+pub fn Districts.listed_by(self, district: Int) -> [Int] {
+  @neighbors[@neighbor_starts[district]..@neighbor_starts[district + 1]]
+}
+
+// The first number in a case is the district that's at fault.
+pub type DistrictsProblem =
+  | sizes_differ
+  | bad_neighbor_starts
+  | negative_count(Int)
+  | total_too_large
+  | signatures_without_people(Int)
+  | unknown_neighbor(Int, Int)
+  | one_way_neighbor(Int, Int)
+
+DistrictsProblem is Shown {
+  fn text(self) -> Text {
+    match self {
+      :sizes_differ => "signatures and populations must have the same length"
+      :bad_neighbor_starts =>
+        "neighbor starts must go from 0 to the length of neighbors without falling, "
+          + "and have one entry more than there are districts"
+      :negative_count(district) => "district {district} has a negative count"
+      :total_too_large => "signatures and populations must each add up to at most {max_total}"
+      :signatures_without_people(district) => "district {district} has signatures but no people"
+      :unknown_neighbor(district, other) =>
+        "district {district} lists {other} as a neighbor, but there is no such district"
+      :one_way_neighbor(district, other) =>
+        "district {district} lists {other} as a neighbor, but {other} doesn't list {district}"
+    }
+  }
+}
+
+// Districts that have been checked. Each list of neighbors is in order, has no repeats and leaves
+// out the district itself.
+pub type Region {
+  pub readonly signatures: List<Count>,
+  pub readonly populations: List<Count>,
+  pub readonly neighbors: List<List<Int>>,
+  pub readonly total_signatures: Count,
+  pub readonly total_population: Count,
+}
+
+pub fn Region.size(self) -> Size { @populations.size }
+
+pub fn Region.new(districts: Districts) -> Region fails DistrictsProblem {
+  size = districts.populations.size
+  if districts.signatures.size != size { fail :sizes_differ }
+  if not has_valid_starts(districts) { fail :bad_neighbor_starts }
+
+  (signatures, total_signatures) = checked_counts(districts.signatures)
+  (populations, total_population) = checked_counts(districts.populations)
+  for district in 0..size {
+    if signatures[district] > 0 and populations[district] == 0 {
+      fail :signatures_without_people(district)
+    }
+  }
+
+  var neighbors = List<List<Int>>()
+  for district in 0..size {
+    neighbors.push(checked_neighbors(district, districts.listed_by(district), size))
+  }
+
+  check_both_ways(neighbors)
+  Region { signatures, populations, neighbors, total_signatures, total_population }
+}
+
+fn has_valid_starts(districts: Districts) -> Bool {
+  starts = districts.neighbor_starts
+  starts.size == districts.populations.size + 1
+    and starts[0] == 0
+    and starts[starts.size - 1] == districts.neighbors.size
+    and starts.is_sorted()
+}
+
+// Returns the counts and their total.
+fn checked_counts(numbers: [Int]) -> (List<Count>, Count) fails DistrictsProblem {
+  var counts = List<Count>(), total: Count = 0
+  for district, number in numbers {
+    if number < 0 { fail :negative_count(district) }
+    if number > max_total - total { fail :total_too_large }
+    counts.push(number)
+    total += number
+  }
+
+  (counts, total)
+}
+
+fn checked_neighbors(district: Int, listed: [Int], size: Size) -> List<Int> fails DistrictsProblem {
+  if listed.first_where(other => not (0 <= other < size)) is some(other) {
+    fail :unknown_neighbor(district, other)
+  }
+
+  var neighbors = listed.filter(other => other != district)
+  neighbors.sort()
+  neighbors.dedup()
+  neighbors
+}
+
+fn check_both_ways(neighbors: [List<Int>]) fails DistrictsProblem {
+  for district, others in neighbors {
+    for other in others {
+      back = neighbors[other]
+      if back.get(back.partition_point(each => each < district)) != district {
+        fail :one_way_neighbor(district, other)
+      }
+    }
+  }
+}
