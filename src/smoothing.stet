@@ -1,0 +1,62 @@
+// Shrinks each district's rate toward its local average, by Marshall's local empirical Bayes
+// estimator (Applied Statistics 40, 1991). A district's neighborhood is itself and its neighbors.
+
+import ./region { Count, Region }
+
+// Signatures per person, which is 0 where there are no people.
+pub fn rate(signatures: Count, population: Count) -> F64 {
+  if population == 0 { 0.0 } else { F64(signatures) / F64(population) }
+}
+
+pub fn own_rate(region: Region, district: Int) -> F64 {
+  rate(region.signatures[district], region.populations[district])
+}
+
+// The rate of the district's neighborhood, taken as a whole.
+pub fn local_average(region: Region, district: Int) -> F64 {
+  rate(
+    neighborhood_total(region, region.signatures, district),
+    neighborhood_total(region, region.populations, district),
+  )
+}
+
+pub fn smoothed_rate(region: Region, district: Int) -> F64 {
+  own = own_rate(region, district)
+  average = local_average(region, district)
+  blend(average, own, own_weight(region, district, average))
+}
+
+fn neighborhood_total(region: Region, counts: [Count], district: Int) -> Count {
+  counts[district] + region.neighbors[district].sum(other => counts[other])
+}
+
+// How far to trust the district's own rate, from 0 to 1. It's the share of that rate's variance
+// that comes from real differences between districts, and not from chance.
+fn own_weight(region: Region, district: Int, average: F64) -> F64 {
+  population = region.populations[district]
+  if population == 0 or average == 0.0 { return 0.0 }
+
+  real = real_variance(region, district, average)
+  real / (real + average / F64(population))
+}
+
+// How much the neighborhood's rates vary beyond what chance explains. It has to have people.
+fn real_variance(region: Region, district: Int, average: F64) -> F64 {
+  var squares = 0.0, people = 0.0, peopled_districts = 0.0
+  for member in region.neighbors[district] + [district] {
+    population = F64(region.populations[member])
+    if population == 0.0 { continue }
+    gap = own_rate(region, member) - average
+    squares += population * gap * gap
+    people += population
+    peopled_districts += 1.0
+  }
+
+  max((squares - average * peopled_districts) / people, 0.0)
+}
+
+// Goes this share of the way from one rate to the other.
+fn blend(from: F64, to: F64, share: F64) -> F64 {
+  // Rounding can overshoot by the last digit when the share is close to 1.
+  (from + share * (to - from)).clamp(min(from, to), max(from, to))
+}
