@@ -1,0 +1,3 @@
+module petition
+
+go 1.22
