@@ -1,0 +1,22 @@
+// Deals the real signatures out again at random, as if support were the same everywhere.
+
+import random
+import ./binomial { binomial }
+import ./region { Count, Region }
+
+// Returns each district's signatures in one of a seed's reallocations. Each signature goes to a
+// district with a chance in proportion to its population.
+pub fn reallocate(region: Region, seed: u64, number: Int) -> List<Count> {
+  var rng = random.stream(seed, number), dealt = List<Count>()
+  var signatures_left = region.total_signatures, people_left = region.total_population
+
+  // The last district with people has all the people that are left, so it gets all the signatures.
+  for population in region.populations {
+    share = binomial(edit rng, signatures_left, population, people_left)
+    dealt.push(share)
+    signatures_left -= share
+    people_left -= population
+  }
+
+  dealt
+}
