@@ -1,0 +1,27 @@
+// Scores a group of districts by Kulldorff's Poisson log likelihood ratio ("A spatial scan
+// statistic", 1997). It says how much better two rates, inside and outside the group, explain the
+// signatures than one rate for the whole map does.
+
+import ./region { Count, Region }
+
+// The signatures that this many people would give at the whole map's rate.
+pub fn expected_signatures(region: Region, population: Count) -> F64 {
+  if population == 0 { return 0.0 }
+  F64(region.total_signatures) * F64(population) / F64(region.total_population)
+}
+
+// Returns none unless the group's rate is above the whole map's.
+pub fn score(region: Region, signatures: Count, population: Count) -> F64? {
+  // Whole numbers, so that rounding can't make a group that's exactly average look strong.
+  scaled_excess = i128(signatures) * i128(region.total_population)
+    - i128(region.total_signatures) * i128(population)
+  if scaled_excess <= 0 { return none }
+
+  excess = F64(scaled_excess) / F64(region.total_population)
+  inside = F64(signatures) * (excess / expected_signatures(region, population)).log1p()
+  signatures_outside = region.total_signatures - signatures
+  if signatures_outside == 0 { return inside }
+
+  expected_outside = expected_signatures(region, region.total_population - population)
+  inside + F64(signatures_outside) * (-excess / expected_outside).log1p()
+}

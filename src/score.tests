@@ -1,0 +1,43 @@
+import ./region { max_total }
+import ./samples { row }
+
+fn map_with(signatures: Int, population: Int) -> Region { row([signatures], [population]).region() }
+
+test "a worked example" {
+  // 30 ln(30 / 10) + 70 ln(70 / 90)
+  region = map_with(100, 1_000)
+  expect expected_signatures(region, 100) == 10.0
+  expect score(region, 30, 100) is some(value) and value.is_near(15.366358680379, 1e-9)
+}
+
+test "a group that's average or weak has no score" {
+  region = map_with(100, 1_000)
+  expect score(region, each(0, 9, 10), 100) is none
+  expect score(region, 100, 1_000) is none
+  expect score(region, 0, 0) is none
+  expect score(map_with(0, 0), 0, 0) is none
+}
+
+test "a group may have every signature" {
+  expect score(map_with(8, 1_000), 8, 500) is some(value) and value.is_near(8.0 * 2.0.ln(), 1e-12)
+}
+
+test "one extra signature is noticed among the largest totals" {
+  region = map_with(max_total, max_total)
+  half = max_total / 2
+  expect score(region, half, half) is none
+  expect score(region, half + 1, half) is some(value) and value.is_near(2e-12, 1e-14)
+  expect score(region, max_total - 1, 1) is some(value) and value.is_finite()
+}
+
+test "it matches the textbook formula" (inside: u8, outside: u8, people: u8, others: u8) {
+  (c, total) = (F64(inside) + 1.0, F64(inside) + F64(outside) + 2.0)
+  e = total * (F64(people) + 1.0) / (F64(people) + F64(others) + 2.0)
+  region = map_with(Int(inside) + Int(outside) + 2, Int(people) + Int(others) + 2)
+  if score(region, Int(inside) + 1, Int(people) + 1) is some(value) {
+    expect c > e
+    expect value.is_near(c * (c / e).ln() + (total - c) * ((total - c) / (total - e)).ln(), 1e-9)
+  } else {
+    expect c <= e
+  }
+}
