@@ -1,0 +1,105 @@
+// Picks the strongest candidate, then the strongest that shares no district with it, and so on for
+// as long as chance would rarely produce them.
+
+import parallel
+import ./chance { Chance }
+import ./growth { Grower }
+import ./region { Region }
+import ./score { expected_signatures, score }
+
+pub data Options {
+  // The most people that a cluster may have.
+  population_limit: Int,
+  // How many random reallocations the clusters are tested against.
+  reallocations: Int,
+  // The largest p-value that's reported.
+  significance: F64,
+  seed: u64,
+}
+
+pub data Cluster {
+  // In the order that they joined, so each but the first borders an earlier one.
+  districts: List<Int>,
+  population: Int,
+  signatures: Int,
+  // What its people would give at the whole map's rate.
+  expected_signatures: F64,
+  // The log likelihood ratio.
+  score: F64,
+  p_value: F64,
+}
+
+// The clusters, strongest first, and each district's cluster number. Those count from 1, and a
+// district that's in no cluster has 0.
+pub data Findings { clusters: List<Cluster>, numbers: List<Int> }
+
+// The first `size` districts that grow from `center`.
+data Candidate { center: Int, size: Int, population: Int, signatures: Int, score: F64 }
+
+pub fn scan(region: Region, options: Options) -> Findings {
+  limit = options.population_limit
+  chance = Chance(region, limit, options.reallocations, options.seed)
+  var clusters = List<Cluster>(), numbers = List.filled(region.size(), 0), grower = Grower(region)
+
+  // The queue has each center's best candidate. Those that overlap a cluster are only replaced
+  // when they come up, which is soon enough because a replacement is never stronger.
+  var queue = Heap.of(first_candidates(region, limit, numbers), is_stronger)
+  while queue.pop(is_stronger) is some(queued) {
+    p_value = chance.p_value(queued.score)
+    if p_value > options.significance { break }
+    if numbers[queued.center] != 0 { continue }
+
+    members = grower.grow(region, queued.center, limit)
+    best = best_candidate(region, members, numbers) else continue
+    if best.size != queued.size {
+      queue.push(best, is_stronger)
+      continue
+    }
+
+    districts = members[..best.size]
+    for district in districts { numbers[district] = clusters.size + 1 }
+    clusters.push(Cluster {
+      districts,
+      population: best.population,
+      signatures: best.signatures,
+      expected_signatures: expected_signatures(region, best.population),
+      score: best.score,
+      p_value,
+    })
+  }
+
+  Findings { clusters, numbers }
+}
+
+// A tie goes to the one with fewer districts, and then to the lower center.
+fn is_stronger(a: Candidate, b: Candidate) -> Bool {
+  if a.score != b.score { a.score > b.score } else { (a.size, a.center) < (b.size, b.center) }
+}
+
+// The best candidate of each center that has one.
+fn first_candidates(region: Region, population_limit: Int, numbers: [Int]) -> List<Candidate> {
+  centers = List.filled_by(region.size(), center => center)
+  parallel
+    .map(centers.chunks(256).list(), batch => {
+      var grower = Grower(region)
+      batch.filter_map(
+        center => best_candidate(region, grower.grow(region, center, population_limit), numbers)
+      )
+    })
+    .flatten()
+}
+
+// The strongest prefix of `members` that has no district of a cluster, if any is above average.
+fn best_candidate(region: Region, members: [Int], numbers: [Int]) -> Candidate? {
+  var best: Candidate? = none, population = 0, signatures = 0
+  for at, member in members {
+    if numbers[member] != 0 { break }
+    population += region.populations[member]
+    signatures += region.signatures[member]
+    value = score(region, signatures, population) else continue
+    if best is some(so_far) and so_far.score >= value { continue }
+    best = Candidate { center: members[0], size: at + 1, population, signatures, score: value }
+  }
+
+  best
+}
