@@ -24,3 +24,8 @@ The spec is a short brief, so these were decided here.
 ## Other rules
 - A call that is refused leaves the caller's arrays as they were.
 - The order of a neighbor list, a repeat in it, and a district that lists itself make no difference.
+- Growth takes a district's neighbors in the order of their numbers, and passes over any that would
+  break the population limit. So renumbering the districts can change a cluster's edge.
+- Of two candidates with the same score, the one with fewer districts wins, and then the one that
+  grew from the lower district.
+- Options that no cluster could meet because there are too few reallocations are refused.

@@ -1,15 +1,24 @@
 // Steadies the signature rates of small districts, and finds where a petition is strong.
 
+import ./src/clusters { Cluster, Options, scan }
 import ./src/region { Districts, DistrictsProblem, Region }
 import ./src/smoothing { smoothed_rate }
 
-pub type Problem = districts(DistrictsProblem) | wrong_output_size
+pub type Problem =
+  | districts(DistrictsProblem)
+  | wrong_output_size
+  | bad_population_limit
+  | bad_significance
+  | too_few_reallocations
 
 Problem is Shown {
   fn text(self) -> Text {
     match self {
       :districts(problem) => problem.text()
       :wrong_output_size => "the array to fill must have one entry for each district"
+      :bad_population_limit => "the population limit must be at least 1"
+      :bad_significance => "the significance must be above 0 and at most 1"
+      :too_few_reallocations => "there are too few reallocations to reach that significance"
     }
   }
 }
@@ -21,6 +30,30 @@ export fn describe(problem: Problem) -> Text { problem.text() }
 export fn smooth_rates(districts: Districts, edit rates: [F64]) fails Problem {
   region = checked_region(districts, rates.size)
   for district in 0..rates.size { rates[district] = smoothed_rate(region, district) }
+}
+
+// Returns the clusters, strongest first. Fills `cluster_numbers` with 1 for the districts of the
+// first, 2 for those of the second and so on, and with 0 for the rest.
+export fn find_clusters(
+  districts: Districts,
+  options: Options,
+  edit cluster_numbers: [Int],
+) -> List<Cluster> fails Problem {
+  region = checked_region(districts, cluster_numbers.size)
+  check_options(options)
+  findings = scan(region, options)
+  cluster_numbers.copy_from(findings.numbers)
+  findings.clusters
+}
+
+fn check_options(options: Options) fails Problem {
+  if options.population_limit < 1 { fail :bad_population_limit }
+  if not (0.0 < options.significance <= 1.0) { fail :bad_significance }
+
+  // If even the smallest p-value is too large, "no clusters" would say nothing about the petition.
+  if options.reallocations < 1 or 1.0 / (F64(options.reallocations) + 1.0) > options.significance {
+    fail :too_few_reallocations
+  }
 }
 
 fn checked_region(districts: Districts, output_size: Size) -> Region fails Problem {
