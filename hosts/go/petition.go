@@ -11,6 +11,7 @@ import (
 	_ "embed"
 	"fmt"
 	"runtime"
+	"slices"
 	"unsafe"
 )
 
@@ -27,6 +28,24 @@ type Districts struct {
 	Populations    []int64
 	NeighborStarts []int64
 	Neighbors      []int64
+}
+
+// Options say which clusters to look for, and how to test them.
+type Options struct {
+	PopulationLimit int64   // The most people that a cluster may have.
+	Reallocations   int     // How many to test against, such as 999.
+	Significance    float64 // The largest p-value to report, such as 0.05.
+	Seed            uint64  // The same seed gives the same reallocations.
+}
+
+// A Cluster is a connected group of districts whose rate is above the whole map's.
+type Cluster struct {
+	Districts          []int64 // Each but the first borders an earlier one.
+	Population         int64
+	Signatures         int64
+	ExpectedSignatures float64 // What its people would give at the whole map's rate.
+	Score              float64 // The log likelihood ratio.
+	PValue             float64 // How often chance gives a cluster this strong anywhere on the map.
 }
 
 // An InputError says why a call's arguments were refused. Such a call fills in nothing.
@@ -53,6 +72,53 @@ func SmoothRates(districts Districts, rates []float64) error {
 		return call.refused((*C.petition_Problem)(unsafe.Pointer(&result.anon0)))
 	}
 	return nil
+}
+
+// FindClusters returns the clusters that chance would rarely produce, strongest first. It fills
+// numbers, which needs an entry for each district, with 1 for the districts of the first cluster,
+// 2 for those of the second and so on, and with 0 for the rest.
+func FindClusters(districts Districts, options Options, numbers []int64) ([]Cluster, error) {
+	call := beginCall()
+	defer call.end()
+
+	settings := C.petition_Options{
+		population_limit: C.int64_t(options.PopulationLimit),
+		reallocations:    C.int64_t(options.Reallocations),
+		significance:     C.double(options.Significance),
+		seed:             C.uint64_t(options.Seed),
+	}
+	output := C.petition_MutableIntSlice{
+		data: (*C.int64_t)(unsafe.SliceData(numbers)),
+		size: C.size_t(len(numbers)),
+	}
+	var result C.petition_ClusterListOrProblem
+	status := C.petition_try_find_clusters(call.heap, call.lend(districts), &settings, output, &result)
+	if status != C.petition_RETURNED {
+		return nil, call.stopped()
+	}
+	if result.kind != C.petition_ClusterListOrProblem_ok {
+		return nil, call.refused((*C.petition_Problem)(unsafe.Pointer(&result.anon0)))
+	}
+	return copyClusters((*C.petition_ClusterList)(unsafe.Pointer(&result.anon0))), nil
+}
+
+func copyClusters(list *C.petition_ClusterList) []Cluster {
+	clusters := make([]Cluster, list.size)
+	if len(clusters) == 0 {
+		return clusters
+	}
+	for at, cluster := range unsafe.Slice(list.data, list.size) {
+		members := unsafe.Slice((*int64)(cluster.districts.data), cluster.districts.size)
+		clusters[at] = Cluster{
+			Districts:          slices.Clone(members),
+			Population:         int64(cluster.population),
+			Signatures:         int64(cluster.signatures),
+			ExpectedSignatures: float64(cluster.expected_signatures),
+			Score:              float64(cluster.score),
+			PValue:             float64(cluster.p_value),
+		}
+	}
+	return clusters
 }
 
 // A call holds what one call of the library needs. All that the library allocates is in its heap,

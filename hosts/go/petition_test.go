@@ -2,8 +2,12 @@ package petition
 
 import (
 	"errors"
+	"fmt"
 	"math"
+	"math/rand"
+	"reflect"
 	"slices"
+	"sync"
 	"testing"
 )
 
@@ -64,5 +68,119 @@ func TestARefusalSaysWhyAndFillsInNoRates(t *testing.T) {
 		"district 1 lists 7 as a neighbor, but there is no such district")
 	if !slices.Equal(rates, []float64{9, 9}) {
 		t.Errorf("the rates became %v", rates)
+	}
+}
+
+var usual = Options{PopulationLimit: 3000, Reallocations: 999, Significance: 0.05, Seed: 1}
+
+func TestClustersAreReturnedAndNumbered(t *testing.T) {
+	districts := grid(10, 1, 0, 1000)
+	districts.Signatures = []int64{10, 60, 60, 10, 10, 10, 90, 90, 10, 10}
+	numbers := []int64{9, 9, 9, 9, 9, 9, 9, 9, 9, 9}
+	clusters, err := FindClusters(districts, usual, numbers)
+	if err != nil {
+		t.Fatal(err)
+	}
+	for at := range clusters {
+		clusters[at].Score = math.Round(clusters[at].Score*100) / 100
+	}
+
+	want := []Cluster{
+		{[]int64{7, 6}, 2000, 180, 72, 80.33, 0.001},
+		{[]int64{2, 1}, 2000, 120, 72, 17.54, 0.001},
+	}
+	if !reflect.DeepEqual(clusters, want) {
+		t.Errorf("got %v, want %v", clusters, want)
+	}
+	if !slices.Equal(numbers, []int64{0, 2, 2, 0, 0, 0, 1, 1, 0, 0}) {
+		t.Errorf("the numbers are %v", numbers)
+	}
+}
+
+func TestEvenAndEmptyMapsHaveNoClusters(t *testing.T) {
+	for _, width := range []int{0, 5} {
+		clusters, err := FindClusters(grid(width, 1, 10, 1000), usual, make([]int64, width))
+		if err != nil || len(clusters) != 0 {
+			t.Errorf("a map of %d gave %v, %v", width, clusters, err)
+		}
+	}
+}
+
+func TestARefusalSaysWhyAndFillsInNoNumbers(t *testing.T) {
+	numbers := []int64{9, 9}
+	_, err := FindClusters(grid(2, 1, 1, 10), Options{}, numbers)
+	expectRefusal(t, err, "the population limit must be at least 1")
+	if !slices.Equal(numbers, []int64{9, 9}) {
+		t.Errorf("the numbers became %v", numbers)
+	}
+}
+
+func TestACallThatStopsIsAnErrorAndNotACrash(t *testing.T) {
+	options := usual
+	options.Reallocations = math.MaxInt // No machine has the memory.
+	_, err := FindClusters(grid(2, 1, 1, 10), options, make([]int64, 2))
+	if refusal := new(InputError); err == nil || errors.As(err, &refusal) {
+		t.Errorf("got %v, want a call that stopped", err)
+	}
+	if _, err := FindClusters(grid(2, 1, 1, 10), usual, make([]int64, 2)); err != nil {
+		t.Errorf("the next call gave %v", err)
+	}
+}
+
+// noisyGrid has districts of 1,500 people, which each have `least` signatures and up to 29 more.
+func noisyGrid(width, height int, least int64) Districts {
+	districts := grid(width, height, least, 1500)
+	random := rand.New(rand.NewSource(1))
+	for district := range districts.Signatures {
+		districts.Signatures[district] += random.Int63n(30)
+	}
+	return districts
+}
+
+func TestCallsAtTheSameTimeAgreeWithCallsInTurn(t *testing.T) {
+	districts := noisyGrid(20, 20, 20)
+	find := func(seed int) []Cluster {
+		options := Options{PopulationLimit: 15000, Reallocations: 299, Significance: 1, Seed: uint64(seed)}
+		clusters, err := FindClusters(districts, options, make([]int64, 400))
+		if err != nil {
+			t.Error(err)
+		}
+		return clusters
+	}
+
+	together := make([][]Cluster, 8)
+	var calls sync.WaitGroup
+	for seed := range together {
+		calls.Add(1)
+		go func() {
+			defer calls.Done()
+			together[seed] = find(seed)
+		}()
+	}
+	calls.Wait()
+
+	for seed, clusters := range together {
+		if !reflect.DeepEqual(clusters, find(seed)) {
+			t.Errorf("seed %d gave two different answers", seed)
+		}
+	}
+	if reflect.DeepEqual(together[0], together[1]) {
+		t.Error("the seed made no difference to any p-value")
+	}
+}
+
+func BenchmarkFindClusters(b *testing.B) {
+	for _, size := range []struct{ width, height, percent int }{{26, 25, 50}, {100, 100, 5}, {200, 175, 5}} {
+		districts := noisyGrid(size.width, size.height, 150)
+		count := size.width * size.height
+		options := usual
+		options.PopulationLimit = int64(count * 15 * size.percent)
+		b.Run(fmt.Sprintf("%d districts, limit %d%%", count, size.percent), func(b *testing.B) {
+			for range b.N {
+				if _, err := FindClusters(districts, options, make([]int64, count)); err != nil {
+					b.Fatal(err)
+				}
+			}
+		})
 	}
 }
