@@ -25,3 +25,28 @@ pub fn score(region: Region, signatures: Count, population: Count) -> F64? {
   expected_outside = expected_signatures(region, region.total_population - population)
   inside + F64(signatures_outside) * (-excess / expected_outside).log1p()
 }
+
+// A cheap upper bound on the scores of groups with one population.
+//
+// Say that a group has x signatures more than the e that are expected, and that r are expected in
+// the rest of the map. Its score is then at most x^2 (1 / 2e + 1 / r), since ln(1 + t) is at most
+// t, and at most t (2 + t) / (2 + 2t) when t is positive. So to score over s, it needs more than
+// e + step * sqrt(s) signatures.
+pub type Ceiling { expected: F64, step: F64 }
+
+pub fn Ceiling.new(region: Region, population: Count) -> Ceiling {
+  expected = expected_signatures(region, population)
+  rest = expected_signatures(region, region.total_population - population)
+  if expected == 0.0 or rest == 0.0 { return Ceiling { expected, step: 0.0 } }
+
+  // Both are lowered by far more than any rounding here or in `score`.
+  Ceiling {
+    expected: expected * (1.0 - 1e-12),
+    step: (2.0 * expected * rest / (rest + 2.0 * expected)).sqrt() * (1.0 - 1e-6),
+  }
+}
+
+// False only if these signatures can't score over the square of `root`.
+pub inline fn Ceiling.may_beat(self, signatures: F64, root: F64) -> Bool {
+  signatures > @expected + @step * root
+}

@@ -41,3 +41,31 @@ test "it matches the textbook formula" (inside: u8, outside: u8, people: u8, oth
     expect c <= e
   }
 }
+
+fn expect_under_ceiling(region: Region, signatures: Int, population: Int) {
+  if score(region, signatures, population) is some(value) {
+    expect Ceiling(region, population).may_beat(F64(signatures), value.sqrt())
+  }
+}
+
+test "the ceiling never rules out a score that a group has" (
+  a: Count,
+  b: Count,
+  c: Count,
+  d: Count,
+) {
+  if min(c, d) == 0 or c == d { return }
+  region = map_with(max(a, b), max(c, d))
+  expect_under_ceiling(region, min(a, b), min(c, d))
+
+  // The bound is tightest just above the average.
+  average = Int(i128(max(a, b)) * i128(min(c, d)) / i128(max(c, d)))
+  for extra in [1, 2, 1_000, 1_000_000] {
+    expect_under_ceiling(region, min(average + extra, max(a, b)), min(c, d))
+  }
+}
+
+test "the ceiling rules out a group that's well short of a score" {
+  ceiling = Ceiling(map_with(100_000, 1_000_000), 10_000)
+  expect not ceiling.may_beat(1_100.0, 6.0.sqrt())  // It scores 4.9.
+}
