@@ -8,6 +8,9 @@ import ./region { Count }
 pub fn binomial(edit rng: Rng, trials: Count, part: Count, whole: Count) -> Count {
   require part <= whole
 
+  claim result <= trials
+  claim if part == 0 { result == 0 } else if part == whole { result == trials }
+
   if trials == 0 or part == 0 { return 0 }
   if part == whole { return trials }
 

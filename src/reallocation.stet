@@ -7,11 +7,18 @@ import ./region { Count, Region }
 // Returns each district's signatures in one of a seed's reallocations. Each signature goes to a
 // district with a chance in proportion to its population.
 pub fn reallocate(region: Region, seed: u64, number: Int) -> List<Count> {
+  claim result.size == region.size() and result.sum() == region.total_signatures
+  claim every district, share in result { share == 0 or region.populations[district] > 0 }
+
   var rng = random.stream(seed, number), dealt = List<Count>()
   var signatures_left = region.total_signatures, people_left = region.total_population
 
   // The last district with people has all the people that are left, so it gets all the signatures.
-  for population in region.populations {
+  for at, population in region.populations {
+    invariant people_left == region.populations[at..].sum()
+    invariant dealt.sum() + signatures_left == region.total_signatures
+    invariant signatures_left == 0 or people_left > 0
+
     share = binomial(edit rng, signatures_left, population, people_left)
     dealt.push(share)
     signatures_left -= share

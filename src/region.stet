@@ -57,10 +57,31 @@ pub type Region {
   pub readonly total_signatures: Count,
   pub readonly total_population: Count,
 }
+  claim @signatures.size == @populations.size and @neighbors.size == @populations.size
+  claim @total_signatures == @signatures.sum() and @total_population == @populations.sum()
+  claim @total_signatures == 0 or @total_population > 0
 
 pub fn Region.size(self) -> Size { @populations.size }
 
+// It has the caller's counts, and each of the caller's borders exactly once.
+pub spec fn Region.is_copy_of(self, districts: Districts) -> Bool {
+  @signatures == districts.signatures
+    and @populations == districts.populations
+    and has_valid_starts(districts)
+    and every district, neighbors in @neighbors {
+      is_tidied(neighbors, district, districts.listed_by(district))
+    }
+}
+
+pub spec fn is_tidied(neighbors: [Int], district: Int, listed: [Int]) -> Bool {
+  (every other in neighbors { other != district and listed.has(other) })
+    and (every other in listed { other == district or neighbors.has(other) })
+    and (every at in 1..neighbors.size { neighbors[at - 1] < neighbors[at] })
+}
+
 pub fn Region.new(districts: Districts) -> Region fails DistrictsProblem {
+  claim if succeeds { result.is_copy_of(districts) }
+
   size = districts.populations.size
   if districts.signatures.size != size { fail :sizes_differ }
   if not has_valid_starts(districts) { fail :bad_neighbor_starts }
@@ -92,6 +113,8 @@ fn has_valid_starts(districts: Districts) -> Bool {
 
 // Returns the counts and their total.
 fn checked_counts(numbers: [Int]) -> (List<Count>, Count) fails DistrictsProblem {
+  claim if succeeds { result.0 == numbers and result.1 == result.0.sum() }
+
   var counts = List<Count>(), total: Count = 0
   for district, number in numbers {
     if number < 0 { fail :negative_count(district) }
@@ -104,6 +127,8 @@ fn checked_counts(numbers: [Int]) -> (List<Count>, Count) fails DistrictsProblem
 }
 
 fn checked_neighbors(district: Int, listed: [Int], size: Size) -> List<Int> fails DistrictsProblem {
+  claim if succeeds { is_tidied(result, district, listed) }
+
   if listed.first_where(other => not (0 <= other < size)) is some(other) {
     fail :unknown_neighbor(district, other)
   }
