@@ -2,7 +2,7 @@
 
 import ./src/clusters { Cluster, Options, scan }
 import ./src/region { Districts, DistrictsProblem, Region }
-import ./src/smoothing { smoothed_rate }
+import ./src/smoothing { is_between, local_average, own_rate, smoothed_rate }
 
 pub type Problem =
   | districts(DistrictsProblem)
@@ -28,6 +28,17 @@ export fn describe(problem: Problem) -> Text { problem.text() }
 
 // Fills `rates` with each district's smoothed rate, in signatures per person.
 export fn smooth_rates(districts: Districts, edit rates: [F64]) fails Problem {
+  claim if fails { identical(rates, old rates) }
+  claim if succeeds {
+    every district, rate in rates {
+      is_between(
+        rate,
+        own_rate(Region(districts), district),
+        local_average(Region(districts), district),
+      )
+    }
+  }
+
   region = checked_region(districts, rates.size)
   for district in 0..rates.size { rates[district] = smoothed_rate(region, district) }
 }

@@ -5,6 +5,9 @@ import ./region { Count, Region }
 
 // Signatures per person, which is 0 where there are no people.
 pub fn rate(signatures: Count, population: Count) -> F64 {
+  claim result == if population > 0 { F64(signatures) / F64(population) } else { 0.0 }
+  claim 0.0 <= result <= 2e12
+
   if population == 0 { 0.0 } else { F64(signatures) / F64(population) }
 }
 
@@ -14,13 +17,23 @@ pub fn own_rate(region: Region, district: Int) -> F64 {
 
 // The rate of the district's neighborhood, taken as a whole.
 pub fn local_average(region: Region, district: Int) -> F64 {
+  spec members = [district] + region.neighbors[district]
+  spec signatures = members.sum(member => region.signatures[member])
+  spec people = members.sum(member => region.populations[member])
+
+  claim result == if people > 0 { F64(signatures) / F64(people) } else { 0.0 }
+
   rate(
     neighborhood_total(region, region.signatures, district),
     neighborhood_total(region, region.populations, district),
   )
 }
 
+pub spec fn is_between(rate: F64, a: F64, b: F64) -> Bool { a <= rate <= b or b <= rate <= a }
+
 pub fn smoothed_rate(region: Region, district: Int) -> F64 {
+  claim is_between(result, own_rate(region, district), local_average(region, district))
+
   own = own_rate(region, district)
   average = local_average(region, district)
   blend(average, own, own_weight(region, district, average))
@@ -33,14 +46,19 @@ fn neighborhood_total(region: Region, counts: [Count], district: Int) -> Count {
 // How far to trust the district's own rate, from 0 to 1. It's the share of that rate's variance
 // that comes from real differences between districts, and not from chance.
 fn own_weight(region: Region, district: Int, average: F64) -> F64 {
+  proved require 0.0 <= average <= 2e12
+  claim 0.0 <= result <= 1.0
+
   population = region.populations[district]
-  if population == 0 or average == 0.0 { return 0.0 }
+  if population == 0 { return 0.0 }
 
   real = real_variance(region, district, average)
-  real / (real + average / F64(population))
+  by_chance = average / F64(population)
+  if real > 0.0 { 1.0 / (1.0 + by_chance / real) } else { 0.0 }
 }
 
-// How much the neighborhood's rates vary beyond what chance explains. It has to have people.
+// How much the neighborhood's rates vary beyond what chance explains, which is negative if they
+// vary less than that. The neighborhood has to have people.
 fn real_variance(region: Region, district: Int, average: F64) -> F64 {
   var squares = 0.0, people = 0.0, peopled_districts = 0.0
   for member in region.neighbors[district] + [district] {
@@ -52,7 +70,7 @@ fn real_variance(region: Region, district: Int, average: F64) -> F64 {
     peopled_districts += 1.0
   }
 
-  max((squares - average * peopled_districts) / people, 0.0)
+  (squares - average * peopled_districts) / people
 }
 
 // Goes this share of the way from one rate to the other.
