@@ -1,6 +1,6 @@
 // Steadies the signature rates of small districts, and finds where a petition is strong.
 
-import ./src/clusters { Cluster, Options, scan }
+import ./src/clusters { Cluster, Options, numbers_match, scan }
 import ./src/region { Districts, DistrictsProblem, Region }
 import ./src/smoothing { is_between, local_average, own_rate, smoothed_rate }
 
@@ -50,6 +50,22 @@ export fn find_clusters(
   options: Options,
   edit cluster_numbers: [Int],
 ) -> List<Cluster> fails Problem {
+  claim if fails { cluster_numbers == old cluster_numbers }
+  claim if succeeds {
+    every cluster in result { cluster.is_sound(Region(districts), options) }
+  }
+
+  claim if succeeds { numbers_match(cluster_numbers, result) }
+
+  // No district is in two clusters.
+  claim if succeeds {
+    every at, cluster in result {
+      every earlier in 0..at {
+        every district in cluster.districts { not result[earlier].districts.has(district) }
+      }
+    }
+  }
+
   region = checked_region(districts, cluster_numbers.size)
   check_options(options)
   findings = scan(region, options)

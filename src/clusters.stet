@@ -3,9 +3,9 @@
 
 import parallel
 import ./chance { Chance }
-import ./growth { Grower }
+import ./growth { Grower, has_no_repeats, is_connected, total_of }
 import ./region { Region }
-import ./score { expected_signatures, score }
+import ./score { expected_signatures, is_above_average, score }
 
 pub data Options {
   // The most people that a cluster may have.
@@ -33,10 +33,35 @@ pub data Cluster {
 // district that's in no cluster has 0.
 pub data Findings { clusters: List<Cluster>, numbers: List<Int> }
 
+// What every reported cluster has to be.
+pub spec fn Cluster.is_sound(self, region: Region, options: Options) -> Bool {
+  @districts.size > 0
+    and is_connected(region, @districts)
+    and has_no_repeats(@districts)
+    and @population == total_of(region.populations, @districts)
+    and @population <= options.population_limit
+    and @signatures == total_of(region.signatures, @districts)
+    and is_above_average(region, @signatures, @population)
+    and @p_value <= options.significance
+}
+
+// A cluster's districts have its number, and a district with a number is in that cluster.
+pub spec fn numbers_match(numbers: [Int], clusters: [Cluster]) -> Bool {
+  (every at, cluster in clusters {
+    every district in cluster.districts { numbers.get(district) == at + 1 }
+  })
+    and every district, number in numbers {
+      number == 0 or (1 <= number <= clusters.size and clusters[number - 1].districts.has(district))
+    }
+}
+
 // The first `size` districts that grow from `center`.
 data Candidate { center: Int, size: Int, population: Int, signatures: Int, score: F64 }
 
 pub fn scan(region: Region, options: Options) -> Findings {
+  claim every cluster in result.clusters { cluster.is_sound(region, options) }
+  claim result.numbers.size == region.size() and numbers_match(result.numbers, result.clusters)
+
   limit = options.population_limit
   chance = Chance(region, limit, options.reallocations, options.seed)
   var clusters = List<Cluster>(), numbers = List.filled(region.size(), 0), grower = Grower(region)
@@ -45,8 +70,11 @@ pub fn scan(region: Region, options: Options) -> Findings {
   // when they come up, which is soon enough because a replacement is never stronger.
   var queue = Heap.of(first_candidates(region, limit, numbers), is_stronger)
   while queue.pop(is_stronger) is some(queued) {
+    invariant every cluster in clusters { cluster.is_sound(region, options) }
+    invariant numbers.size == region.size() and numbers_match(numbers, clusters)
+
     p_value = chance.p_value(queued.score)
-    if p_value > options.significance { break }
+    if not (p_value <= options.significance) { break }
     if numbers[queued.center] != 0 { continue }
 
     members = grower.grow(region, queued.center, limit)
@@ -57,7 +85,8 @@ pub fn scan(region: Region, options: Options) -> Findings {
     }
 
     districts = members[..best.size]
-    for district in districts { numbers[district] = clusters.size + 1 }
+    prove total_of(region.populations, districts) <= total_of(region.populations, members)
+    assign(edit numbers, districts, clusters.size + 1)
     clusters.push(Cluster {
       districts,
       population: best.population,
@@ -69,6 +98,14 @@ pub fn scan(region: Region, options: Options) -> Findings {
   }
 
   Findings { clusters, numbers }
+}
+
+fn assign(edit numbers: [Int], districts: [Int], number: Int) {
+  claim every district, now in numbers {
+    now == if districts.has(district) { number } else { (old numbers)[district] }
+  }
+
+  for district in districts { numbers[district] = number }
 }
 
 // A tie goes to the one with fewer districts, and then to the lower center.
@@ -91,8 +128,15 @@ fn first_candidates(region: Region, population_limit: Int, numbers: [Int]) -> Li
 
 // The strongest prefix of `members` that has no district of a cluster, if any is above average.
 fn best_candidate(region: Region, members: [Int], numbers: [Int]) -> Candidate? {
+  claim if result is some(best) { best.is_free_prefix(region, members, numbers) }
+
   var best: Candidate? = none, population = 0, signatures = 0
   for at, member in members {
+    invariant population == total_of(region.populations, members[..at])
+    invariant signatures == total_of(region.signatures, members[..at])
+    invariant every earlier in members[..at] { numbers.get(earlier) == 0 }
+    invariant if best is some(so_far) { so_far.is_free_prefix(region, members, numbers) }
+
     if numbers[member] != 0 { break }
     population += region.populations[member]
     signatures += region.signatures[member]
@@ -102,4 +146,12 @@ fn best_candidate(region: Region, members: [Int], numbers: [Int]) -> Candidate? 
   }
 
   best
+}
+
+spec fn Candidate.is_free_prefix(self, region: Region, members: [Int], numbers: [Int]) -> Bool {
+  1 <= @size <= members.size
+    and (every member in members[..@size] { numbers.get(member) == 0 })
+    and @population == total_of(region.populations, members[..@size])
+    and @signatures == total_of(region.signatures, members[..@size])
+    and is_above_average(region, @signatures, @population)
 }

@@ -13,16 +13,46 @@ pub fn Grower.new(region: Region) -> Grower {
   Grower { is_member: List.filled(region.size(), false) }
 }
 
+// Each district after the first borders an earlier one.
+pub spec fn is_connected(region: Region, group: [Int]) -> Bool {
+  (every district in group { 0 <= district < region.size() }) and every at in 1..group.size {
+    any earlier in 0..at { region.neighbors[group[earlier]].has(group[at]) }
+  }
+}
+
+pub spec fn has_no_repeats(group: [Int]) -> Bool {
+  every at in 0..group.size {
+    every earlier in 0..at { group[earlier] != group[at] }
+  }
+}
+
+// What the group's districts add up to.
+pub spec fn total_of(counts: [Int], group: [Int]) -> Int {
+  group.sum(district => counts.get(district) else 0)
+}
+
 // Returns districts in the order that they join: the center, its neighbors, their neighbors and so
 // on, passing over any that would break the population limit. Each prefix is a candidate cluster.
 pub fn Grower.grow(edit self, region: Region, center: Int, population_limit: Int) -> List<Int> {
+  claim is_connected(region, result) and has_no_repeats(result)
+  claim result.is_empty() or total_of(region.populations, result) <= population_limit
+
   var population: Int = region.populations[center]
   if population > population_limit { return [] }
 
   var members: List<Int> = [center], next = 0
   @is_member[center] = true
   while next < members.size {
+    invariant is_connected(region, members) and has_no_repeats(members)
+    invariant every member in members { @is_member[member] }
+    invariant population == total_of(region.populations, members) and population <= population_limit
+
     for neighbor in region.neighbors[members[next]] {
+      invariant is_connected(region, members) and has_no_repeats(members)
+      invariant every member in members { @is_member[member] }
+      invariant population == total_of(region.populations, members)
+        and population <= population_limit
+
       if @is_member[neighbor] or region.populations[neighbor] > population_limit - population {
         continue
       }

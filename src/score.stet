@@ -10,8 +10,14 @@ pub fn expected_signatures(region: Region, population: Count) -> F64 {
   F64(region.total_signatures) * F64(population) / F64(region.total_population)
 }
 
+pub spec fn is_above_average(region: Region, signatures: Int, population: Int) -> Bool {
+  signatures * region.total_population > region.total_signatures * population
+}
+
 // Returns none unless the group's rate is above the whole map's.
 pub fn score(region: Region, signatures: Count, population: Count) -> F64? {
+  claim (result is not none) == is_above_average(region, signatures, population)
+
   // Whole numbers, so that rounding can't make a group that's exactly average look strong.
   scaled_excess = i128(signatures) * i128(region.total_population)
     - i128(region.total_signatures) * i128(population)
