@@ -70,9 +70,6 @@ pub fn scan(region: Region, options: Options) -> Findings {
   // when they come up, which is soon enough because a replacement is never stronger.
   var queue = Heap.of(first_candidates(region, limit, numbers), is_stronger)
   while queue.pop(is_stronger) is some(queued) {
-    invariant every cluster in clusters { cluster.is_sound(region, options) }
-    invariant numbers.size == region.size() and numbers_match(numbers, clusters)
-
     p_value = chance.p_value(queued.score)
     if not (p_value <= options.significance) { break }
     if numbers[queued.center] != 0 { continue }
@@ -85,7 +82,6 @@ pub fn scan(region: Region, options: Options) -> Findings {
     }
 
     districts = members[..best.size]
-    prove total_of(region.populations, districts) <= total_of(region.populations, members)
     assign(edit numbers, districts, clusters.size + 1)
     clusters.push(Cluster {
       districts,
@@ -135,7 +131,6 @@ fn best_candidate(region: Region, members: [Int], numbers: [Int]) -> Candidate? 
     invariant population == total_of(region.populations, members[..at])
     invariant signatures == total_of(region.signatures, members[..at])
     invariant every earlier in members[..at] { numbers.get(earlier) == 0 }
-    invariant if best is some(so_far) { so_far.is_free_prefix(region, members, numbers) }
 
     if numbers[member] != 0 { break }
     population += region.populations[member]

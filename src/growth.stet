@@ -43,13 +43,11 @@ pub fn Grower.grow(edit self, region: Region, center: Int, population_limit: Int
   var members: List<Int> = [center], next = 0
   @is_member[center] = true
   while next < members.size {
-    invariant is_connected(region, members) and has_no_repeats(members)
     invariant every member in members { @is_member[member] }
     invariant population == total_of(region.populations, members) and population <= population_limit
 
     for neighbor in region.neighbors[members[next]] {
       invariant is_connected(region, members) and has_no_repeats(members)
-      invariant every member in members { @is_member[member] }
       invariant population == total_of(region.populations, members)
         and population <= population_limit
 

@@ -13,8 +13,8 @@ pub fn reallocate(region: Region, seed: u64, number: Int) -> List<Count> {
   var rng = random.stream(seed, number), dealt = List<Count>()
   var signatures_left = region.total_signatures, people_left = region.total_population
 
-  // The last district with people has all the people that are left, so it gets all the signatures.
   for at, population in region.populations {
+    // So the last district with people has all that are left, and gets the remaining signatures.
     invariant people_left == region.populations[at..].sum()
     invariant dealt.sum() + signatures_left == region.total_signatures
     invariant signatures_left == 0 or people_left > 0
