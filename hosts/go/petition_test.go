@@ -169,6 +169,49 @@ func TestCallsAtTheSameTimeAgreeWithCallsInTurn(t *testing.T) {
 	}
 }
 
+// England and Wales have about this many small census areas, and their largest petition had
+// about this many signatures.
+func TestAWholeCountry(t *testing.T) {
+	const width, height = 200, 175
+	districts := noisyGrid(width, height, 150)
+	planted := make([]int64, width*height)
+	for district := range planted {
+		x, y := float64(district%width), float64(district/width)
+		if math.Abs(x-60)+math.Abs(y-90) <= 10 {
+			districts.Signatures[district] += 60
+			planted[district] = 1
+		}
+	}
+
+	rates := make([]float64, width*height)
+	if err := SmoothRates(districts, rates); err != nil {
+		t.Fatal(err)
+	}
+	for district, rate := range rates {
+		own := float64(districts.Signatures[district]) / 1500
+		neighbors := districts.Neighbors[districts.NeighborStarts[district]:districts.NeighborStarts[district+1]]
+		signatures := districts.Signatures[district]
+		for _, neighbor := range neighbors {
+			signatures += districts.Signatures[neighbor]
+		}
+		average := float64(signatures) / float64(1500*(1+len(neighbors)))
+		if !(min(own, average) <= rate && rate <= max(own, average)) {
+			t.Fatalf("district %d has rate %v, which isn't between %v and %v", district, rate, own, average)
+		}
+	}
+
+	options := usual
+	options.PopulationLimit = 500_000
+	numbers := make([]int64, width*height)
+	clusters, err := FindClusters(districts, options, numbers)
+	if err != nil {
+		t.Fatal(err)
+	}
+	if !slices.Equal(numbers, planted) {
+		t.Errorf("got %v, want just the planted cluster", clusters)
+	}
+}
+
 func BenchmarkFindClusters(b *testing.B) {
 	for _, size := range []struct{ width, height, percent int }{{26, 25, 50}, {100, 100, 5}, {200, 175, 5}} {
 		districts := noisyGrid(size.width, size.height, 150)
