@@ -28,4 +28,6 @@ The spec is a short brief, so these were decided here.
   break the population limit. So renumbering the districts can change a cluster's edge.
 - Of two candidates with the same score, the one with fewer districts wins, and then the one that
   grew from the lower district.
+- A reallocation that scores up to 10^-7 less than a cluster counts as just as strong, so that
+  rounding can't hide a tie and make the p-value too small.
 - Options that no cluster could meet because there are too few reallocations are refused.

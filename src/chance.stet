@@ -13,6 +13,10 @@ const lanes = 128
 // A number for each reallocation of a batch. A float holds any Count exactly.
 type Row = [F64; lanes]
 
+// Two groups with different counts can have the same score on paper, and round differently. So a
+// reallocation that's this close to a real score ties with it, or the p-value would be too small.
+const tie_margin = 1e-7
+
 // The highest score anywhere on the map in each reallocation, from low to high. Judging a cluster
 // against these allows for the many candidates that were tried.
 pub type Chance { highest_scores: List<F64> }
@@ -30,7 +34,8 @@ pub fn Chance.new(region: Region, population_limit: Int, reallocations: Int, see
 
 // The share of maps that have a cluster at least this strong. The real map counts as one of them.
 pub fn Chance.p_value(self, real_score: F64) -> F64 {
-  as_strong = @highest_scores.size - @highest_scores.partition_point(each => each < real_score)
+  least = real_score - tie_margin
+  as_strong = @highest_scores.size - @highest_scores.partition_point(each => each < least)
   (F64(as_strong) + 1.0) / (F64(@highest_scores.size) + 1.0)
 }
 

@@ -9,6 +9,12 @@ test "a p-value counts the real map, and each reallocation that ties or beats it
   expect chance.p_value(0.5) == 1.0
 }
 
+test "a score that differs only by rounding ties, and a higher one doesn't" {
+  chance = Chance { highest_scores: [2.0] }
+  expect chance.p_value(2.0 + 1e-8) == 1.0
+  expect chance.p_value(2.0 + 1e-6) == 0.5
+}
+
 test "a p-value is close to the exact probability" {
   // Five signatures all fall in one or the other of two equal districts once in 16 times.
   region = row([5, 0], [100, 100]).region()

@@ -43,6 +43,17 @@ test "a tiny district with an extreme rate isn't a cluster if chance explains it
   expect groups(scan(region, within(2_000))) == []
 }
 
+test "a tiny district isn't a cluster if chance often ties it, however the two scores round" {
+  // One of two signatures in the tiny district scores ln(101 / 20), and so do both in any other.
+  // Chance gives the first on 2% of maps, and the second on 20%.
+  region = row([1, 1, 0, 0, 0, 0], [1, 20, 20, 20, 20, 20]).region()
+  options = Options { population_limit: 20, reallocations: 9_999, significance: 0.05, seed: 1 }
+  expect groups(scan(region, options)) == []
+
+  tiny = scan(region, Options { ..options, significance: 1.0 }).clusters[0]
+  expect tiny.districts == [0] and tiny.p_value.is_near(2_201.0 / 10_201.0, 0.015)
+}
+
 test "an even map, an unsigned one and an empty one have no clusters" {
   sample = each(row([1, 2, 3], [7, 14, 21]), row([0, 0], [5, 5]), row([0], [0]), row([], []))
   expect groups(scan(sample.region(), within(100, significance: 1.0))) == []
