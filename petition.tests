@@ -1,4 +1,7 @@
-import ./src/samples { Sketch, row }
+import random
+import ./src/plain { plain_groups, plain_scores }
+import ./src/reallocation { reallocate }
+import ./src/samples { Sample, Sketch, grid, row }
 
 test "every district's rate is filled in" {
   var rates = [9.0; 3]
@@ -81,4 +84,69 @@ test "clusters are connected, within the limit, apart and strong" (
     expect 0.25 <= cluster.p_value <= 0.5
     expect at == 0 or clusters[at - 1].score >= cluster.score
   }
+}
+
+// Checks every field of every cluster against the plain scan, and that none is left out. The two
+// share only the random reallocations. Returns the number of clusters.
+fn expect_plain_answer(sample: Sample, options: Options) -> Int {
+  groups = plain_groups(sample, options.population_limit)
+  highest = List.filled_by(options.reallocations, number => {
+    dealt = reallocate(sample.region(), options.seed, number)
+    plain_scores(sample, groups, dealt).map(group => group.score).max() else 0.0
+  })
+
+  var numbers = List.filled(sample.populations.size, -1)
+  clusters = find_clusters(sample.districts(), options, edit numbers)
+  var free = plain_scores(sample, groups, sample.signatures)
+  for cluster in clusters {
+    // Rounding settles a tie between different counts, so the plain scan takes the cluster's.
+    tied = free.filter(
+      group => (group.population, group.signatures) == (cluster.population, cluster.signatures)
+    )
+    plain = tied.min_by(group => group.districts.size) else panic("no free group has its counts")
+    expect free.all(group => group.score <= plain.score + 1e-9)
+    expect cluster.districts == plain.districts
+    expect cluster.expected_signatures == plain.expected
+    expect cluster.score.is_near(plain.score, 1e-9)
+    expect cluster.p_value == plain_p_value(highest, plain.score)
+    expect cluster.p_value <= options.significance
+    free.retain(group => not group.districts.any(district => cluster.districts.has(district)))
+  }
+
+  expect free.all(group => plain_p_value(highest, group.score) > options.significance)
+  clusters.size
+}
+
+fn plain_p_value(highest: [F64], score: F64) -> F64 {
+  F64(1 + highest.count(each => each >= score - 1e-7)) / F64(1 + highest.size)
+}
+
+test "the answer is a plain scan's, on maps of any shape" (sketch: Sketch, limit: u16, seed: u64) {
+  significance = each(0.2, 1.0)
+  options = Options { population_limit: Int(limit) + 1, reallocations: 4, significance, seed }
+  _ = expect_plain_answer(sketch.sample(), options)
+}
+
+test "the answer is a plain scan's, on small maps that are full of ties" (seed: u64) {
+  var rng = random.new(seed)
+  populations: List<Int> = List.filled_by(9, _ => rng.below(4))
+  signatures: List<Int> = populations.map(people => rng.below(people + 1))
+  limit = 1 + rng.below(12)
+  options = Options {
+    population_limit: limit,
+    reallocations: 9,
+    significance: each(0.5, 1.0),
+    seed,
+  }
+
+  _ = expect_plain_answer(grid(signatures, populations, 3), options)
+}
+
+test "the answer is a plain scan's, with several batches and a significance that cuts it short" {
+  var rng = random.new(5)
+  populations: List<Int> = List.filled_by(30, _ => 50 + rng.below(100))
+  sample = grid(populations.map(people => rng.below(people / 4)), populations, 6)
+  options = Options { population_limit: 450, reallocations: 299, significance: 1.0, seed: 8 }
+  all = expect_plain_answer(sample, options)
+  expect 0 < expect_plain_answer(sample, Options { ..options, significance: 0.5 }) < all
 }

@@ -1,5 +1,6 @@
+import ./plain { plain_groups, plain_scores }
 import ./region { max_total }
-import ./samples { Sketch, grid, row }
+import ./samples { Sample, Sketch, grid, row }
 
 test "a p-value counts the real map, and each reallocation that ties or beats it" {
   chance = Chance { highest_scores: [1.0, 2.0, 2.0, 3.0] }
@@ -27,38 +28,39 @@ test "with no signatures or no candidates, every highest score is 0" {
   expect Chance(row([5, 0], [9, 9]).region(), 8, 3, 1).highest_scores == [0.0; 3]
 }
 
-// Scans one reallocation, and scores every candidate.
-fn plain_highest_score(region: Region, population_limit: Int, seed: u64, number: Int) -> F64 {
-  dealt = reallocate(region, seed, number)
-  var grower = Grower(region), highest = 0.0
-  for center in 0..region.size() {
-    var signatures = 0, population = 0
-    for member in grower.grow(region, center, population_limit) {
-      signatures += dealt[member]
-      population += region.populations[member]
-      if score(region, signatures, population) is some(value) { highest = max(highest, value) }
+// Scores every group in each reallocation. The batches have to match `score` to the last digit, and
+// the plain formula to within rounding.
+fn expect_plain_scores(sample: Sample, limit: Int, reallocations: Int, seed: u64) {
+  region = sample.region()
+  groups = plain_groups(sample, limit)
+  var exact = List<F64>()
+  for number in 0..reallocations {
+    var highest = 0.0, plain_highest = 0.0
+    for group in plain_scores(sample, groups, reallocate(region, seed, number)) {
+      value = score(region, group.signatures, group.population) else panic("it's above average")
+      highest = max(highest, value)
+      plain_highest = max(plain_highest, group.score)
     }
+
+    // The plain formula loses digits as the total grows.
+    expect highest.is_near(plain_highest, 1e-9 + 1e-15 * F64(region.total_signatures))
+    exact.push(highest)
   }
 
-  highest
-}
-
-fn expect_plain_scores(region: Region, limit: Int, reallocations: Int, seed: u64) {
-  plain = List.filled_by(reallocations, number => plain_highest_score(region, limit, seed, number))
-  expect Chance(region, limit, reallocations, seed).highest_scores == plain.sorted_by(each => each)
+  expect Chance(region, limit, reallocations, seed).highest_scores == exact.sorted_by(each => each)
 }
 
 test "batches give exactly the plain scores" (sketch: Sketch, limit: u16, seed: u64) {
-  expect_plain_scores(sketch.sample().region(), limit, 5, seed)
+  expect_plain_scores(sketch.sample(), limit, 5, seed)
 }
 
 test "batches give exactly the plain scores, however full the last one is" {
-  region = grid([9, 0, 4, 30, 2, 7], [50, 0, 20, 90, 35, 5], 3).region()
-  expect_plain_scores(region, 120, each(1, lanes - 1, lanes, lanes + 1, 2 * lanes + 3), 4)
+  sample = grid([9, 0, 4, 30, 2, 7], [50, 0, 20, 90, 35, 5], 3)
+  expect_plain_scores(sample, 120, each(1, lanes - 1, lanes, lanes + 1, 2 * lanes + 3), 4)
 }
 
 test "batches give exactly the plain scores, for the smallest and the largest counts" {
   unit = each(1, max_total / 10)
-  region = row([each(1, 3, max_total), 0, 0, 0], [1, 3 * unit, unit, 5 * unit]).region()
-  expect_plain_scores(region, max_total, 40, 4)
+  sample = row([each(1, 3, max_total), 0, 0, 0], [1, 3 * unit, unit, 5 * unit])
+  expect_plain_scores(sample, max_total, 40, 4)
 }

@@ -1,5 +1,6 @@
 import random
-import ./samples { Sketch, grid, row, with_borders }
+import ./plain { plain_groups, plain_scores }
+import ./samples { Sample, Sketch, grid, row, with_borders }
 
 fn within(population_limit: Int, significance: F64 = 0.05) -> Options {
   Options { population_limit, reallocations: 99, significance, seed: 1 }
@@ -85,27 +86,23 @@ test "about one map in ten that has only noise shows a cluster at a significance
   expect 22 <= false_alarms <= 58  // 40, give or take three standard deviations
 }
 
-// Lists every candidate, and goes through them from the strongest down.
-fn plain_clusters(region: Region, options: Options) -> List<Cluster> {
+// Lists every candidate, and goes through them from the strongest down. It takes its scores from
+// `score`, so that ties fall the same way. petition.tests has the comparison that doesn't.
+fn plain_clusters(sample: Sample, options: Options) -> List<Cluster> {
+  region = sample.region()
   chance = Chance(region, options.population_limit, options.reallocations, options.seed)
-  var all = List<Cluster>(), grower = Grower(region)
-  for center in 0..region.size() {
-    members = grower.grow(region, center, options.population_limit)
-    for size in 1..=members.size {
-      districts = members[..size]
-      population = districts.sum(district => region.populations[district])
-      signatures = districts.sum(district => region.signatures[district])
-      value = score(region, signatures, population) else continue
-      all.push(Cluster {
-        districts,
-        population,
-        signatures,
-        expected_signatures: expected_signatures(region, population),
-        score: value,
-        p_value: chance.p_value(value),
-      })
+  candidates = plain_groups(sample, options.population_limit)
+  all = plain_scores(sample, candidates, sample.signatures).map(group => {
+    value = score(region, group.signatures, group.population) else panic("it's above average")
+    Cluster {
+      districts: group.districts,
+      population: group.population,
+      signatures: group.signatures,
+      expected_signatures: group.expected,
+      score: value,
+      p_value: chance.p_value(value),
     }
-  }
+  })
 
   var chosen = List<Cluster>(), taken = Set<Int>()
   for cluster in all.sorted_by(each => (-each.score, each.districts.size)) {
@@ -120,7 +117,7 @@ fn plain_clusters(region: Region, options: Options) -> List<Cluster> {
 }
 
 test "the scan picks what a plain search does" (sketch: Sketch, limit: u16, seed: u64) {
-  region = sketch.sample().region()
+  sample = sketch.sample()
   options = Options {
     population_limit: limit,
     reallocations: 4,
@@ -128,13 +125,13 @@ test "the scan picks what a plain search does" (sketch: Sketch, limit: u16, seed
     seed,
   }
 
-  expect scan(region, options).clusters == plain_clusters(region, options)
+  expect scan(sample.region(), options).clusters == plain_clusters(sample, options)
 }
 
 test "the scan picks what a plain search does on a map with more centers than one batch" {
   var rng = random.new(9)
-  region = grid(List.filled_by(300, _ => rng.below(60)), [100; 300], 20).region()
+  sample = grid(List.filled_by(300, _ => rng.below(60)), [100; 300], 20)
   options = Options { population_limit: 1_000, reallocations: 4, significance: 1.0, seed: 2 }
-  expect scan(region, options).clusters.size > 10
-  expect scan(region, options).clusters == plain_clusters(region, options)
+  expect scan(sample.region(), options).clusters.size > 10
+  expect scan(sample.region(), options).clusters == plain_clusters(sample, options)
 }

@@ -1,3 +1,4 @@
+import ./plain { plain_growth }
 import ./samples { Sketch, grid, row, with_borders }
 
 fn grown(region: Region, center: Int, population_limit: Int) -> List<Int> {
@@ -43,5 +44,12 @@ test "growth is connected, fits, and stops only when it must" (sketch: Sketch, l
         other => members.has(other) or region.populations[other] > room
       )
     }
+  }
+}
+
+test "growth takes what a plain walk does, in the same order" (sketch: Sketch, limit: u16) {
+  sample = sketch.sample()
+  for center in 0..sample.populations.size {
+    expect grown(sample.region(), center, limit) == plain_growth(sample, center, limit)
   }
 }

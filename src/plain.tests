@@ -1,0 +1,67 @@
+// A slow, plain scan for the tests of the other modules, written from README.md and NOTES.md. It
+// reads the caller's arrays and calls none of the code that it checks, so keep it that way.
+
+import ./samples { Sample }
+
+fn are_neighbors(sample: Sample, a: Int, b: Int) -> Bool {
+  sample.neighbors[sample.neighbor_starts[a]..sample.neighbor_starts[a + 1]].has(b)
+}
+
+// The districts that grow from `center`, one ring around it at a time.
+pub fn plain_growth(sample: Sample, center: Int, population_limit: Int) -> List<Int> {
+  if sample.populations[center] > population_limit { return [] }
+
+  var group: List<Int> = [center], ring: List<Int> = [center]
+  while not ring.is_empty() {
+    inside = group.size
+    for member in ring {
+      for other in 0..sample.populations.size {
+        if not are_neighbors(sample, member, other) or group.has(other) { continue }
+        people = (group + [other]).sum(district => sample.populations[district])
+        if people <= population_limit { group.push(other) }
+      }
+    }
+
+    ring = group[inside..]
+  }
+
+  group
+}
+
+// Every group that the scan may report, by center and then by size.
+pub fn plain_groups(sample: Sample, population_limit: Int) -> List<List<Int>> {
+  var groups = List<List<Int>>()
+  for center in 0..sample.populations.size {
+    grown = plain_growth(sample, center, population_limit)
+    for size in 1..=grown.size { groups.push(grown[..size]) }
+  }
+
+  groups
+}
+
+pub data Scored {
+  districts: List<Int>,
+  population: Int,
+  signatures: Int,
+  expected: F64,
+  score: F64,
+}
+
+// Scores each group that's above average, if the districts had these signatures.
+pub fn plain_scores(sample: Sample, groups: [List<Int>], dealt: [Int]) -> List<Scored> {
+  (total, everyone) = (dealt.sum(), sample.populations.sum())
+  groups.filter_map(districts => {
+    population = districts.sum(district => sample.populations[district])
+    signatures = districts.sum(district => dealt[district])
+    if i128(signatures) * i128(everyone) <= i128(total) * i128(population) { return none }
+
+    expected = F64(total) * F64(population) / F64(everyone)
+    score = log_term(signatures, expected) + log_term(total - signatures, F64(total) - expected)
+    Scored { districts, population, signatures, expected, score }
+  })
+}
+
+// Kulldorff's ratio has one of these for the group, and one for the rest of the map.
+fn log_term(seen: Int, expected: F64) -> F64 {
+  if seen == 0 { 0.0 } else { F64(seen) * (F64(seen) / expected).ln() }
+}
