@@ -28,6 +28,7 @@ export fn describe(problem: Problem) -> Text { problem.text() }
 
 // Fills `rates` with each district's smoothed rate, in signatures per person.
 export fn smooth_rates(districts: Districts, edit rates: [F64]) fails Problem {
+  claim succeeds == (districts.is_valid() and rates.size == districts.populations.size)
   claim if fails { identical(rates, old rates) }
   claim if succeeds {
     every district, rate in rates {
@@ -50,6 +51,10 @@ export fn find_clusters(
   options: Options,
   edit cluster_numbers: [Int],
 ) -> List<Cluster> fails Problem {
+  claim succeeds
+    == (districts.is_valid()
+      and cluster_numbers.size == districts.populations.size
+      and are_valid(options))
   claim if fails { cluster_numbers == old cluster_numbers }
   claim if succeeds {
     every cluster in result { cluster.is_sound(Region(districts), options) }
@@ -71,6 +76,13 @@ export fn find_clusters(
   findings = scan(region, options)
   cluster_numbers.copy_from(findings.numbers)
   findings.clusters
+}
+
+// A cluster could be reported: one person fits, and the smallest p-value is significant.
+spec fn are_valid(options: Options) -> Bool {
+  options.population_limit >= 1
+    and options.reallocations >= 1
+    and 1.0 / (F64(options.reallocations) + 1.0) <= options.significance <= 1.0
 }
 
 fn check_options(options: Options) fails Problem {

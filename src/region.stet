@@ -20,6 +20,42 @@ pub fn Districts.listed_by(self, district: Int) -> [Int] {
   @neighbors[@neighbor_starts[district]..@neighbor_starts[district + 1]]
 }
 
+// What the caller's arrays have to be, as README.md and NOTES.md give it.
+pub spec fn Districts.is_valid(self) -> Bool {
+  @signatures.size == @populations.size
+    and @is_divided_into_lists()
+    and are_counts(@signatures)
+    and are_counts(@populations)
+    and (every district, people in @populations { people > 0 or @signatures[district] == 0 })
+    and @has_two_way_borders()
+}
+
+pub spec fn Districts.has_two_way_borders(self) -> Bool {
+  every district in 0..@populations.size {
+    every other in @list(district) {
+      0 <= other < @populations.size and @list(other).has(district)
+    }
+  }
+}
+
+pub spec fn Districts.is_divided_into_lists(self) -> Bool {
+  @neighbor_starts.size == @populations.size + 1
+    and @neighbor_starts[0] == 0
+    and @neighbor_starts[@populations.size] == @neighbors.size
+    and every at in 1..@neighbor_starts.size { @neighbor_starts[at - 1] <= @neighbor_starts[at] }
+}
+
+// The claims' own reading of a district's list, so that a slip in `listed_by` doesn't change them.
+pub spec fn Districts.list(self, district: Int) -> [Int] {
+  start = @neighbor_starts.get(district) else return []
+  end = @neighbor_starts.get(district + 1) else return []
+  if 0 <= start <= end <= @neighbors.size { @neighbors[start..end] } else { [] }
+}
+
+pub spec fn are_counts(numbers: [Int]) -> Bool {
+  (every number in numbers { number >= 0 }) and numbers.sum() <= 1_000_000_000_000
+}
+
 // The first number in a case is the district that's at fault.
 pub type DistrictsProblem =
   | sizes_differ
@@ -60,6 +96,11 @@ pub type Region {
   claim @signatures.size == @populations.size and @neighbors.size == @populations.size
   claim @total_signatures == @signatures.sum() and @total_population == @populations.sum()
   claim @total_signatures == 0 or @total_population > 0
+  claim every district, people in @populations { people > 0 or @signatures[district] == 0 }
+  claim every district, others in @neighbors {
+    is_rising(others)
+      and every other in others { 0 <= other < @neighbors.size and other != district }
+  }
 
 pub fn Region.size(self) -> Size { @populations.size }
 
@@ -67,19 +108,23 @@ pub fn Region.size(self) -> Size { @populations.size }
 pub spec fn Region.is_copy_of(self, districts: Districts) -> Bool {
   @signatures == districts.signatures
     and @populations == districts.populations
-    and has_valid_starts(districts)
     and every district, neighbors in @neighbors {
-      is_tidied(neighbors, district, districts.listed_by(district))
+      is_tidied(neighbors, district, districts.list(district))
     }
 }
 
 pub spec fn is_tidied(neighbors: [Int], district: Int, listed: [Int]) -> Bool {
   (every other in neighbors { other != district and listed.has(other) })
     and (every other in listed { other == district or neighbors.has(other) })
-    and (every at in 1..neighbors.size { neighbors[at - 1] < neighbors[at] })
+    and is_rising(neighbors)
+}
+
+pub spec fn is_rising(numbers: [Int]) -> Bool {
+  every at in 1..numbers.size { numbers[at - 1] < numbers[at] }
 }
 
 pub fn Region.new(districts: Districts) -> Region fails DistrictsProblem {
+  claim succeeds == districts.is_valid()
   claim if succeeds { result.is_copy_of(districts) }
 
   size = districts.populations.size
@@ -94,16 +139,13 @@ pub fn Region.new(districts: Districts) -> Region fails DistrictsProblem {
     }
   }
 
-  var neighbors = List<List<Int>>()
-  for district in 0..size {
-    neighbors.push(checked_neighbors(district, districts.listed_by(district), size))
-  }
-
-  check_both_ways(neighbors)
+  neighbors = checked_borders(districts)
   Region { signatures, populations, neighbors, total_signatures, total_population }
 }
 
 fn has_valid_starts(districts: Districts) -> Bool {
+  claim result == districts.is_divided_into_lists()
+
   starts = districts.neighbor_starts
   starts.size == districts.populations.size + 1
     and starts[0] == 0
@@ -113,6 +155,7 @@ fn has_valid_starts(districts: Districts) -> Bool {
 
 // Returns the counts and their total.
 fn checked_counts(numbers: [Int]) -> (List<Count>, Count) fails DistrictsProblem {
+  claim succeeds == are_counts(numbers)
   claim if succeeds { result.0 == numbers and result.1 == result.0.sum() }
 
   var counts = List<Count>(), total: Count = 0
@@ -126,7 +169,49 @@ fn checked_counts(numbers: [Int]) -> (List<Count>, Count) fails DistrictsProblem
   (counts, total)
 }
 
+// Returns each district's neighbors.
+fn checked_borders(districts: Districts) -> List<List<Int>> fails DistrictsProblem {
+  proved require districts.is_divided_into_lists()
+  claim succeeds == districts.has_two_way_borders()
+  claim if succeeds {
+    result.size == districts.populations.size
+      and is_two_way(result)
+      and every district, others in result { is_tidied(others, district, districts.list(district)) }
+  }
+
+  size = districts.populations.size
+  var neighbors = List<List<Int>>()
+  for district in 0..size {
+    invariant neighbors.size == district
+    invariant every done, others in neighbors { is_tidied(others, done, districts.list(done)) }
+    invariant every done in 0..district {
+      every other in districts.list(done) { 0 <= other < size }
+    }
+
+    neighbors.push(checked_neighbors(district, districts.listed_by(district), size))
+  }
+
+  prove every district in 0..size {
+    every other in 0..size {
+      other == district or neighbors[district].has(other) == districts.list(district).has(other)
+    }
+  }
+
+  prove districts.has_two_way_borders() == is_two_way(neighbors)
+  check_both_ways(neighbors)
+  neighbors
+}
+
+spec fn is_two_way(neighbors: [List<Int>]) -> Bool {
+  every district, others in neighbors {
+    every other in others {
+      0 <= other < neighbors.size and neighbors[other].has(district)
+    }
+  }
+}
+
 fn checked_neighbors(district: Int, listed: [Int], size: Size) -> List<Int> fails DistrictsProblem {
+  claim succeeds == every other in listed { 0 <= other < size }
   claim if succeeds { is_tidied(result, district, listed) }
 
   if listed.first_where(other => not (0 <= other < size)) is some(other) {
@@ -140,6 +225,9 @@ fn checked_neighbors(district: Int, listed: [Int], size: Size) -> List<Int> fail
 }
 
 fn check_both_ways(neighbors: [List<Int>]) fails DistrictsProblem {
+  proved require every others in neighbors { is_rising(others) }
+  claim succeeds == is_two_way(neighbors)
+
   for district, others in neighbors {
     for other in others {
       back = neighbors[other]
