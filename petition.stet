@@ -2,7 +2,7 @@
 
 import ./src/clusters { Cluster, Options, numbers_match, scan }
 import ./src/region { Districts, DistrictsProblem, Region }
-import ./src/smoothing { is_between, local_average, own_rate, smoothed_rate }
+import ./src/smoothing { is_smoothed, neighborhood_is_the_callers, smoothed_rate }
 
 pub type Problem =
   | districts(DistrictsProblem)
@@ -31,17 +31,17 @@ export fn smooth_rates(districts: Districts, edit rates: [F64]) fails Problem {
   claim succeeds == (districts.is_valid() and rates.size == districts.populations.size)
   claim if fails { identical(rates, old rates) }
   claim if succeeds {
-    every district, rate in rates {
-      is_between(
-        rate,
-        own_rate(Region(districts), district),
-        local_average(Region(districts), district),
-      )
-    }
+    every district, rate in rates { is_smoothed(rate, districts, district) }
   }
 
   region = checked_region(districts, rates.size)
-  for district in 0..rates.size { rates[district] = smoothed_rate(region, district) }
+  for district in 0..rates.size {
+    invariant every done in 0..district { is_smoothed(rates[done], districts, done) }
+
+    proof neighborhood_is_the_callers(region, districts, district, region.signatures)
+    proof neighborhood_is_the_callers(region, districts, district, region.populations)
+    rates[district] = smoothed_rate(region, district)
+  }
 }
 
 // Returns the clusters, strongest first. Fills `cluster_numbers` with 1 for the districts of the

@@ -3,9 +3,10 @@
 
 import parallel
 import ./chance { Chance }
-import ./growth { Grower, has_no_repeats, is_connected, total_of }
+import ./growth { Grower, is_connected }
 import ./region { Region }
 import ./score { expected_signatures, is_above_average, score }
+import ./totals { has_no_repeats, total_of }
 
 pub data Options {
   // The most people that a cluster may have.

@@ -4,6 +4,7 @@
 // judged on the same candidates, which is what makes the comparison fair.
 
 import ./region { Region }
+import ./totals { has_no_repeats, total_of }
 
 // Scratch space, so that growing a small group doesn't take time for every district on the map.
 // No district is marked between calls.
@@ -18,17 +19,6 @@ pub spec fn is_connected(region: Region, group: [Int]) -> Bool {
   (every district in group { 0 <= district < region.size() }) and every at in 1..group.size {
     any earlier in 0..at { region.neighbors[group[earlier]].has(group[at]) }
   }
-}
-
-pub spec fn has_no_repeats(group: [Int]) -> Bool {
-  every at in 0..group.size {
-    every earlier in 0..at { group[earlier] != group[at] }
-  }
-}
-
-// What the group's districts add up to.
-pub spec fn total_of(counts: [Int], group: [Int]) -> Int {
-  group.sum(district => counts.get(district) else 0)
 }
 
 // Returns districts in the order that they join: the center, its neighbors, their neighbors and so

@@ -1,27 +1,48 @@
 // Shrinks each district's rate toward its local average, by Marshall's local empirical Bayes
 // estimator (Applied Statistics 40, 1991). A district's neighborhood is itself and its neighbors.
 
-import ./region { Count, Region }
+import ./region { Count, Districts, Region }
+import ./totals { counts_each_once, has_no_repeats, total_among, total_of }
 
 // Signatures per person, which is 0 where there are no people.
+spec fn per_person(signatures: Int, people: Int) -> F64 {
+  if people > 0 { F64(signatures) / F64(people) } else { 0.0 }
+}
+
+// The rule on a smoothed rate, in terms of the caller's arrays alone.
+pub spec fn is_smoothed(rate: F64, districts: Districts, district: Int) -> Bool {
+  people = districts.populations[district]
+  own = per_person(districts.signatures[district], people)
+  neighborhood = [district] + districts.list(district)
+  average = per_person(
+    total_among(districts.signatures, neighborhood),
+    total_among(districts.populations, neighborhood),
+  )
+
+  is_between(rate, own, average) and (people > 0 or rate == average)
+}
+
 pub fn rate(signatures: Count, population: Count) -> F64 {
-  claim result == if population > 0 { F64(signatures) / F64(population) } else { 0.0 }
+  claim identical(result, per_person(signatures, population))
   claim 0.0 <= result <= 2e12
 
   if population == 0 { 0.0 } else { F64(signatures) / F64(population) }
 }
 
 pub fn own_rate(region: Region, district: Int) -> F64 {
+  claim identical(result, per_person(region.signatures[district], region.populations[district]))
+
   rate(region.signatures[district], region.populations[district])
 }
 
 // The rate of the district's neighborhood, taken as a whole.
 pub fn local_average(region: Region, district: Int) -> F64 {
   spec members = [district] + region.neighbors[district]
-  spec signatures = members.sum(member => region.signatures[member])
-  spec people = members.sum(member => region.populations[member])
 
-  claim result == if people > 0 { F64(signatures) / F64(people) } else { 0.0 }
+  claim identical(
+    result,
+    per_person(total_of(region.signatures, members), total_of(region.populations, members)),
+  )
 
   rate(
     neighborhood_total(region, region.signatures, district),
@@ -29,10 +50,29 @@ pub fn local_average(region: Region, district: Int) -> F64 {
   )
 }
 
-pub spec fn is_between(rate: F64, a: F64, b: F64) -> Bool { a <= rate <= b or b <= rate <= a }
+spec fn is_between(rate: F64, a: F64, b: F64) -> Bool { a <= rate <= b or b <= rate <= a }
+
+pub proof fn neighborhood_is_the_callers(
+  region: Region,
+  districts: Districts,
+  district: Int,
+  counts: [Int],
+) {
+  require region.is_copy_of(districts), 0 <= district < region.size(), counts.size == region.size()
+  claim total_of(counts, [district] + region.neighbors[district])
+    == total_among(counts, [district] + districts.list(district))
+
+  members = [district] + region.neighbors[district]
+  prove has_no_repeats(members)
+  counts_each_once(counts, members)
+  prove every other in 0..counts.size {
+    members.has(other) == ([district] + districts.list(district)).has(other)
+  }
+}
 
 pub fn smoothed_rate(region: Region, district: Int) -> F64 {
   claim is_between(result, own_rate(region, district), local_average(region, district))
+  claim region.populations[district] > 0 or result == local_average(region, district)
 
   own = own_rate(region, district)
   average = local_average(region, district)
