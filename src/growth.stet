@@ -7,8 +7,9 @@ import ./region { Region }
 import ./totals { has_no_repeats, total_of }
 
 // Scratch space, so that growing a small group doesn't take time for every district on the map.
-// No district is marked between calls.
 pub type Grower { is_member: List<Bool> }
+  // No district is marked between calls, so one call can't affect the next.
+  claim every is_marked in @is_member { not is_marked }
 
 pub fn Grower.new(region: Region) -> Grower {
   Grower { is_member: List.filled(region.size(), false) }
@@ -21,11 +22,62 @@ pub spec fn is_connected(region: Region, group: [Int]) -> Bool {
   }
 }
 
+// What grows from `center`. Each member has a turn, in the order that they joined, at which it
+// invites its neighbors. There can't be more turns than districts.
+pub spec fn growth_from(region: Region, center: Int, population_limit: Int) -> [Int] {
+  opaque
+
+  if total_of(region.populations, [center]) > population_limit { return [] }
+  after_turns(region, center, population_limit, region.size())
+}
+
+spec fn after_turns(region: Region, center: Int, population_limit: Int, turns: Int) -> [Int] {
+  if turns <= 0 { return [center] }
+  group = after_turns(region, center, population_limit, turns - 1)
+  member = group.get(turns - 1) else return group
+  invited = region.neighbors.get(member) else return group
+  after_inviting(region, population_limit, group, invited)
+}
+
+// Each district that's invited joins, unless it's in the group already or doesn't fit.
+spec fn after_inviting(
+  region: Region,
+  population_limit: Int,
+  group: [Int],
+  invited: [Int],
+) -> [Int] {
+  last = invited.last() else return group
+  so_far = after_inviting(region, population_limit, group, invited[..invited.size - 1])
+  fits = total_of(region.populations, so_far + [last]) <= population_limit
+  if fits and not so_far.has(last) { so_far + [last] } else { so_far }
+}
+
+// Each of these districts is in the group, or is too large to join it.
+spec fn has_all_that_fit(
+  region: Region,
+  population_limit: Int,
+  group: [Int],
+  others: [Int],
+) -> Bool {
+  every other in others {
+    group.has(other)
+      or total_of(region.populations, group) + (region.populations.get(other) else 0)
+        > population_limit
+  }
+}
+
 // Returns districts in the order that they join: the center, its neighbors, their neighbors and so
 // on, passing over any that would break the population limit. Each prefix is a candidate cluster.
 pub fn Grower.grow(edit self, region: Region, center: Int, population_limit: Int) -> List<Int> {
+  claim result == growth_from(region, center, population_limit)
   claim is_connected(region, result) and has_no_repeats(result)
   claim result.is_empty() or total_of(region.populations, result) <= population_limit
+
+  // It starts whenever the center fits, and stops only when no neighbor does.
+  claim region.populations[center] > population_limit or result.first() == center
+  claim every member in result {
+    has_all_that_fit(region, population_limit, result, region.neighbors[member])
+  }
 
   var population: Int = region.populations[center]
   if population > population_limit { return [] }
@@ -34,9 +86,27 @@ pub fn Grower.grow(edit self, region: Region, center: Int, population_limit: Int
   @is_member[center] = true
   while next < members.size {
     invariant every member in members { @is_member[member] }
+    invariant every district, is_marked in @is_member { is_marked == members.has(district) }
+    invariant 0 <= next <= members.size and members.first() == center
+    invariant is_connected(region, members) and has_no_repeats(members)
+    invariant members == after_turns(region, center, population_limit, next)
+    invariant every done in 0..next {
+      has_all_that_fit(region, population_limit, members, region.neighbors[members[done]])
+    }
+
     invariant population == total_of(region.populations, members) and population <= population_limit
 
-    for neighbor in region.neighbors[members[next]] {
+    spec before = members
+    spec invited = region.neighbors[members[next]]
+    for at, neighbor in region.neighbors[members[next]] {
+      invariant every district, is_marked in @is_member { is_marked == members.has(district) }
+      invariant before.is_prefix_of(members)
+      invariant members == after_inviting(region, population_limit, before, invited[..at])
+      invariant has_all_that_fit(region, population_limit, members, invited[..at])
+      invariant every done in 0..next {
+        has_all_that_fit(region, population_limit, members, region.neighbors[before[done]])
+      }
+
       invariant is_connected(region, members) and has_no_repeats(members)
       invariant population == total_of(region.populations, members)
         and population <= population_limit
@@ -53,6 +123,19 @@ pub fn Grower.grow(edit self, region: Region, center: Int, population_limit: Int
     next += 1
   }
 
-  for member in members { @is_member[member] = false }
+  // The turns that are left change nothing.
+  proof pigeonhole_in_range(members, member => member, 0, region.size())
+  prove every turns in next..region.size() + 1 {
+    after_turns(region, center, population_limit, turns) == members
+  }
+
+  for at, member in members {
+    invariant every district, is_marked in @is_member {
+      not is_marked or members[at..].has(district)
+    }
+
+    @is_member[member] = false
+  }
+
   members
 }
