@@ -64,3 +64,21 @@ test "batches give exactly the plain scores, for the smallest and the largest co
   sample = row([each(1, 3, max_total), 0, 0, 0], [1, 3 * unit, unit, 5 * unit])
   expect_plain_scores(sample, max_total, 40, 4)
 }
+
+test "each lane of a batch is its own reallocation, with the real total" (
+  sketch: Sketch,
+  seed: u64,
+) {
+  sample = sketch.sample()
+  (first, count) = each((0, lanes), (lanes, 3))
+  rows = reallocate_batch(sample.region(), seed, first, count)
+  for lane in 0..lanes {
+    dealt = rows.map(cells => cells[lane].to_int() else panic("a count is finite"))
+    if lane < count {
+      expect dealt == reallocate(sample.region(), seed, first + lane)
+      expect dealt.sum() == sample.signatures.sum()
+    } else {
+      expect dealt.all(share => share == 0)
+    }
+  }
+}

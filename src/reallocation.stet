@@ -27,3 +27,22 @@ pub fn reallocate(region: Region, seed: u64, number: Int) -> List<Count> {
 
   dealt
 }
+
+// What `reallocate` returns, for claims to use. A proof can't know that the random draws ever end,
+// so it goes through an optional, which counts as none if they don't.
+pub spec fn reallocation(region: Region, seed: u64, number: Int) -> [Int] {
+  reallocate_if_it_ends(region, seed, number) else []
+}
+
+fn reallocate_if_it_ends(region: Region, seed: u64, number: Int) -> List<Count>? {
+  reallocate(region, seed, number)
+}
+
+// It shares out exactly the real number of signatures, among the districts that have people.
+pub spec fn keeps_the_total(region: Region, dealt: [Int]) -> Bool {
+  dealt.size == region.size()
+    and dealt.sum() == region.signatures.sum()
+    and every district, share in dealt {
+      share == 0 or (share > 0 and region.populations[district] > 0)
+    }
+}
