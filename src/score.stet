@@ -29,7 +29,10 @@ pub fn score(region: Region, signatures: Count, population: Count) -> F64? {
   if signatures_outside == 0 { return inside }
 
   expected_outside = expected_signatures(region, region.total_population - population)
-  inside + F64(signatures_outside) * (-excess / expected_outside).log1p()
+  outside = F64(signatures_outside) * (-excess / expected_outside).log1p()
+
+  // For a group that's a hair above average the two all but cancel, and can round to below 0.
+  max(inside + outside, 0.0)
 }
 
 // A cheap upper bound on the scores of groups with one population.

@@ -30,6 +30,11 @@ test "one extra signature is noticed among the largest totals" {
   expect score(region, max_total - 1, 1) is some(value) and value.is_finite()
 }
 
+test "a group that's a hair above average doesn't get a negative score" {
+  region = map_with(325_457_428_282, max_total)
+  expect score(region, 178_108_911_381, 547_257_170_688) is some(value) and 0.0 <= value < 1e-20
+}
+
 test "it matches the textbook formula" (inside: u8, outside: u8, people: u8, others: u8) {
   (c, total) = (F64(inside) + 1.0, F64(inside) + F64(outside) + 2.0)
   e = total * (F64(people) + 1.0) / (F64(people) + F64(others) + 2.0)
