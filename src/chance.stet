@@ -1,10 +1,13 @@
 // Finds out how strong a cluster chance alone produces, by scanning random reallocations.
 
+part proofs/chance
+
 import parallel
-import ./growth { Grower }
+import ./growth { Grower, growth_from }
 import ./reallocation { keeps_the_total, reallocate, reallocation }
 import ./region { Count, Region, max_total }
-import ./score { Ceiling, score }
+import ./score { Ceiling, Score, ceiling_allows, group_score, is_ceiling_safe, score }
+import ./totals { has_no_repeats, is_at_most_the_whole, total_of }
 
 // Reallocations are scanned this many at a time, side by side, so that they share the work of
 // growing the candidates and the processor can use vectors.
@@ -40,39 +43,169 @@ pub fn Chance.p_value(self, real_score: F64) -> F64 {
   (F64(as_strong) + 1.0) / (F64(@highest_scores.size) + 1.0)
 }
 
-// Returns the highest score in each of the first `count` lanes. One that has no candidate above
-// average gets 0.
+// The highest score of any candidate on a map with these signatures, or 0 if none is above average.
+pub spec fn highest_score(region: Region, population_limit: Int, dealt: [Int]) -> Score {
+  highest_of_centers(region, population_limit, dealt, region.size())
+}
+
+spec fn highest_of_centers(
+  region: Region,
+  population_limit: Int,
+  dealt: [Int],
+  centers: Int,
+) -> Score {
+  if centers <= 0 { return 0.0 }
+  earlier = highest_of_centers(region, population_limit, dealt, centers - 1)
+  highest_of_prefixes(region, dealt, growth_from(region, centers - 1, population_limit), earlier)
+}
+
+spec fn highest_of_prefixes(region: Region, dealt: [Int], members: [Int], earlier: Score) -> Score {
+  if members.is_empty() { return earlier }
+  shorter = highest_of_prefixes(region, dealt, members[..members.size - 1], earlier)
+  higher(shorter, group_score(region, dealt, members))
+}
+
+spec fn higher(record: Score, challenger: Score?) -> Score {
+  if challenger is some(value) and value > record { value } else { record }
+}
+
+// Returns the highest score in each of the first `count` lanes.
 simd fn scan_batch(region: Region, population_limit: Int, dealt: [Row], count: Int) -> List<F64> {
   // Whatever is scanned has exactly the real number of signatures.
   proved require is_batch(region, dealt, count)
+  claim result.size == count
+  claim every value in result { value >= 0.0 }
+  claim if is_ceiling_safe(region) {
+    every lane, value in result {
+      identical(value, highest_score(region, population_limit, in_lane(dealt, lane)))
+    }
+  }
 
-  var grower = Grower(region), highest: Row = [0.0; lanes], roots: Row = [0.0; lanes]
+  var grower = Grower(region), records = Records {}
   for center in 0..region.size() {
-    var signatures: Row = [0.0; lanes], population = 0
-    for member in grower.grow(region, center, population_limit) {
-      population += region.populations[member]
-      ceiling = Ceiling(region, population)
-      row = dealt[member]
+    invariant if is_ceiling_safe(region) {
+      every lane in 0..count {
+        identical(
+          records.highest[lane],
+          highest_of_centers(region, population_limit, in_lane(dealt, lane), center),
+        )
+      }
+    }
 
-      // Hardly any candidate sets a record, and the ceiling shows that without a logarithm.
-      var contenders = 0
-      for lane in 0..lanes {
-        signatures[lane] += row[lane]
-        contenders += Int(ceiling.may_beat(signatures[lane], roots[lane]))
+    members = grower.grow(region, center, population_limit)
+    var signatures: Row = [0.0; lanes], population = 0
+    spec earlier = records.highest
+    for at, member in members {
+      invariant population == total_of(region.populations, members[..at])
+      invariant every lane in 0..count {
+        is_scanned(
+          region,
+          in_lane(dealt, lane),
+          members[..at],
+          earlier[lane],
+          signatures[lane],
+          records.highest[lane],
+        )
       }
 
-      if contenders == 0 { continue }
-      for lane in 0..count {
-        if not ceiling.may_beat(signatures[lane], roots[lane]) { continue }
-        whole = signatures[lane].to_int() else panic("a sum of counts is finite")
-        value = score(region, whole, population) else continue
-        highest[lane] = max(highest[lane], value)
-        roots[lane] = highest[lane].sqrt()
+      population += region.populations[member]
+      spec sums = signatures
+      spec highest = records.highest
+      records.add(region, edit signatures, dealt[member], population, count)
+      prove every lane in 0..count {
+        is_scanned(
+          region,
+          in_lane(dealt, lane),
+          members[..at + 1],
+          earlier[lane],
+          signatures[lane],
+          records.highest[lane],
+        )
+      } by {
+        scans_one_more(
+          region,
+          dealt,
+          lane,
+          members,
+          at,
+          earlier[lane],
+          sums[lane],
+          highest[lane],
+          population,
+        )
       }
     }
   }
 
-  highest[..count]
+  records.highest[..count]
+}
+
+// The highest score so far in each lane, and its square root, which is what a ceiling asks for.
+type Records { highest: Row = [0.0; lanes], roots: Row = [0.0; lanes] }
+  claim every lane in 0..lanes {
+    @highest[lane] >= 0.0 and identical(@roots[lane], @highest[lane].sqrt())
+  }
+
+// Adds a district's row to a candidate's signatures, and scores the larger candidate.
+inline fn Records.add(
+  edit self,
+  region: Region,
+  edit signatures: Row,
+  row: Row,
+  population: Count,
+  count: Int,
+) {
+  proved require 0 <= count <= lanes
+  claim every lane in 0..lanes {
+    identical(signatures[lane], (old signatures)[lane] + row[lane])
+  }
+
+  claim every lane in 0..count {
+    identical(@highest[lane], raised(region, (old @highest)[lane], signatures[lane], population))
+  }
+
+  // Hardly any candidate sets a record, and the ceiling shows that without a logarithm.
+  ceiling = Ceiling(region, population)
+  var contenders = 0
+  for lane in 0..lanes {
+    invariant every later in lane..lanes { identical(signatures[later], (old signatures)[later]) }
+    invariant every done in 0..lane {
+      identical(signatures[done], (old signatures)[done] + row[done])
+    }
+
+    invariant contenders > 0
+      or every done in 0..lane { not ceiling.may_beat(signatures[done], @roots[done]) }
+
+    signatures[lane] += row[lane]
+    contenders += Int(ceiling.may_beat(signatures[lane], @roots[lane]))
+  }
+
+  if contenders == 0 { return }
+  for lane in 0..count {
+    invariant every other in 0..lanes {
+      @highest[other] >= 0.0 and identical(@roots[other], @highest[other].sqrt())
+    }
+
+    invariant every other in lane..lanes { identical(@highest[other], (old @highest)[other]) }
+    invariant every done in 0..lane {
+      identical(@highest[done], raised(region, (old @highest)[done], signatures[done], population))
+    }
+
+    if not ceiling.may_beat(signatures[lane], @roots[lane]) { continue }
+    whole = signatures[lane].to_int() else panic("a sum of counts is finite")
+    value = score(region, whole, population) else continue
+    if value <= @highest[lane] { continue }
+    @highest[lane] = value
+    @roots[lane] = value.sqrt()
+  }
+}
+
+// What one lane's record becomes after a candidate.
+spec fn raised(region: Region, record: Score, signatures: F64, population: Count) -> Score {
+  if population > region.total_population { return record }
+  if not Ceiling(region, population).may_beat(signatures, record.sqrt()) { return record }
+  whole = signatures.to_int(0, max_total) else return record
+  higher(record, score(region, whole, population))
 }
 
 // Returns a row for each district, with `count` reallocations that start at number `first`. The
@@ -136,17 +269,4 @@ spec fn holds(rows: [Row], lane: Int, dealt: [Int]) -> Bool {
   0 <= lane < lanes
     and rows.size == dealt.size
     and every district, row in rows { identical(row[lane], F64(dealt[district])) }
-}
-
-proof fn lane_reads_back(region: Region, rows: [Row], lane: Int, dealt: [Int]) {
-  require keeps_the_total(region, dealt), holds(rows, lane, dealt)
-  claim in_lane(rows, lane) == dealt
-
-  prove every share in dealt { 0 <= share <= max_total }
-  prove every share in dealt { F64(share).to_int() == share } by { floats_hold_counts(share, 0) }
-}
-
-proof fn floats_hold_counts(a: Count, b: Count) {
-  claim F64(a).to_int() == a
-  claim identical(F64(a) + F64(b), F64(a + b))
 }

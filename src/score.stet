@@ -3,6 +3,11 @@
 // signatures than one rate for the whole map does.
 
 import ./region { Count, Region }
+import ./totals { total_of }
+
+// A proof can't follow the logarithms, so this is checked as the code runs. It rules out a NaN too,
+// which would spoil every comparison of scores.
+pub type Score = F64 where it >= 0.0
 
 // The signatures that this many people would give at the whole map's rate.
 pub fn expected_signatures(region: Region, population: Count) -> F64 {
@@ -15,7 +20,7 @@ pub spec fn is_above_average(region: Region, signatures: Int, population: Int) -
 }
 
 // Returns none unless the group's rate is above the whole map's.
-pub fn score(region: Region, signatures: Count, population: Count) -> F64? {
+pub fn score(region: Region, signatures: Count, population: Count) -> Score? {
   claim (result is not none) == is_above_average(region, signatures, population)
 
   // Whole numbers, so that rounding can't make a group that's exactly average look strong.
@@ -33,6 +38,15 @@ pub fn score(region: Region, signatures: Count, population: Count) -> F64? {
 
   // For a group that's a hair above average the two all but cancel, and can round to below 0.
   max(inside + outside, 0.0)
+}
+
+// The score of a group of districts, if each district has the signatures in `dealt`.
+pub spec fn group_score(region: Region, dealt: [Int], group: [Int]) -> Score? {
+  score(
+    region,
+    try Count.of(total_of(dealt, group)),
+    try Count.of(total_of(region.populations, group)),
+  )
 }
 
 // A cheap upper bound on the scores of groups with one population.
@@ -58,4 +72,22 @@ pub fn Ceiling.new(region: Region, population: Count) -> Ceiling {
 // False only if these signatures can't score over the square of `root`.
 pub inline fn Ceiling.may_beat(self, signatures: F64, root: F64) -> Bool {
   signatures > @expected + @step * root
+}
+
+// The ceiling never rules out a group that would beat a record. This rests on logarithms, so it's
+// only tested, and the claims that need it say so.
+pub spec fn is_ceiling_safe(region: Region) -> Bool {
+  opaque
+
+  every signatures in 0..=region.total_signatures {
+    every population in 0..=region.total_population {
+      every record: Score { ceiling_allows(region, signatures, population, record) }
+    }
+  }
+}
+
+// It's ordinary code so that the tests can try the very rule that the proofs assume.
+pub fn ceiling_allows(region: Region, signatures: Count, population: Count, record: Score) -> Bool {
+  value = score(region, signatures, population) else return true
+  not (record < value) or Ceiling(region, population).may_beat(F64(signatures), record.sqrt())
 }

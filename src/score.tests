@@ -1,3 +1,4 @@
+import random
 import ./region { max_total }
 import ./samples { row }
 
@@ -49,7 +50,11 @@ test "it matches the textbook formula" (inside: u8, outside: u8, people: u8, oth
 
 fn expect_under_ceiling(region: Region, signatures: Int, population: Int) {
   if score(region, signatures, population) is some(value) {
-    expect Ceiling(region, population).may_beat(F64(signatures), value.sqrt())
+    // Signatures without people score infinity, which no record on a real map can equal.
+    expect population == 0 or Ceiling(region, population).may_beat(F64(signatures), value.sqrt())
+    for record in [0.0, value / 2.0, value.nextafter(0.0)] {
+      expect ceiling_allows(region, signatures, population, record)
+    }
   }
 }
 
@@ -69,6 +74,35 @@ test "the ceiling never rules out a score that a group has" (
     expect_under_ceiling(region, min(average + extra, max(a, b)), min(c, d))
   }
 }
+
+test "the ceiling never rules out a score on a small map, whatever the group" {
+  for total in 0..=16 {
+    for everyone in 1..=16 {
+      region = map_with(total, everyone)
+      for signatures in 0..=total {
+        for population in 0..=everyone { expect_under_ceiling(region, signatures, population) }
+      }
+    }
+  }
+}
+
+test "the ceiling never rules out a score, at any mix of magnitudes" (seed: u64) {
+  var rng = random.new(seed)
+  for _ in 0..200 {
+    (total, everyone) = (1 + up_to(edit rng, max_total - 1), 1 + up_to(edit rng, max_total - 1))
+    region = map_with(total, everyone)
+    part = up_to(edit rng, everyone)
+    for population in [part, everyone - part] {
+      average = Int(i128(total) * i128(population) / i128(everyone))
+      extra = up_to(edit rng, total - average)
+      expect_under_ceiling(region, average + extra, population)
+      expect_under_ceiling(region, total - extra, population)
+    }
+  }
+}
+
+// A number from 0 to `most`, which is as likely to have few digits as many.
+fn up_to(edit rng: random.Rng, most: Int) -> Int { rng.below(min(most, 1 << rng.below(41)) + 1) }
 
 test "the ceiling rules out a group that's well short of a score" {
   ceiling = Ceiling(map_with(100_000, 1_000_000), 10_000)

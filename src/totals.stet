@@ -31,3 +31,16 @@ pub proof fn counts_each_once(counts: [Int], group: [Int]) {
     )
   }
 }
+
+pub proof fn is_at_most_the_whole(counts: [Int], group: [Int]) {
+  require has_no_repeats(group), every district in group { 0 <= district < counts.size }
+  require every count in counts { count >= 0 }
+  claim 0 <= total_of(counts, group) <= counts.sum()
+
+  counts_each_once(counts, group)
+  sum_le(
+    range_list(0, counts.size),
+    district => if group.has(district) { counts[district] } else { 0 },
+    district => counts[district],
+  )
+}

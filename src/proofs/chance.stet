@@ -1,0 +1,70 @@
+// The lemmas that tie a batch's floats to the whole numbers of its reallocations.
+
+part of chance
+
+// One lane's sum and record are right, after the candidates that are prefixes of `group`.
+spec fn is_scanned(
+  region: Region,
+  dealt: [Int],
+  group: [Int],
+  earlier: Score,
+  signatures: F64,
+  record: Score,
+) -> Bool {
+  0 <= total_of(dealt, group) <= max_total
+    and identical(signatures, F64(total_of(dealt, group)))
+    and if is_ceiling_safe(region) {
+      identical(record, highest_of_prefixes(region, dealt, group, earlier))
+    }
+}
+
+proof fn scans_one_more(
+  region: Region,
+  rows: [Row],
+  lane: Int,
+  members: [Int],
+  at: Int,
+  earlier: Score,
+  signatures: F64,
+  record: Score,
+  population: Count,
+) {
+  spec dealt = in_lane(rows, lane)
+  spec group = members[..at + 1]
+  spec sum = signatures + rows[members[at]][lane]
+
+  require 0 <= at < members.size, has_no_repeats(members)
+  require every member in members { 0 <= member < region.size() }
+  require holds(rows, lane, dealt), keeps_the_total(region, dealt)
+  require population == total_of(region.populations, group)
+  require is_scanned(region, dealt, members[..at], earlier, signatures, record)
+
+  claim is_scanned(region, dealt, group, earlier, sum, raised(region, record, sum, population))
+
+  is_at_most_the_whole(region.populations, group)
+  is_at_most_the_whole(dealt, members[..at])
+  is_at_most_the_whole(dealt, group)
+  prove total_of(dealt, group) == total_of(dealt, members[..at]) + dealt[members[at]]
+  floats_hold_counts(total_of(dealt, members[..at]), dealt[members[at]])
+  floats_hold_counts(total_of(dealt, group), 0)
+  if is_ceiling_safe(region) {
+    prove ceiling_allows(region, total_of(dealt, group), population, record)
+    prove identical(
+      raised(region, record, sum, population),
+      higher(record, group_score(region, dealt, group)),
+    )
+  }
+}
+
+proof fn lane_reads_back(region: Region, rows: [Row], lane: Int, dealt: [Int]) {
+  require keeps_the_total(region, dealt), holds(rows, lane, dealt)
+  claim in_lane(rows, lane) == dealt
+
+  prove every share in dealt { 0 <= share <= max_total }
+  prove every share in dealt { F64(share).to_int() == share } by { floats_hold_counts(share, 0) }
+}
+
+proof fn floats_hold_counts(a: Count, b: Count) {
+  claim F64(a).to_int() == a
+  claim identical(F64(a) + F64(b), F64(a + b))
+}
