@@ -23,28 +23,93 @@ const tie_margin = 1e-7
 // The highest score anywhere on the map in each reallocation, from low to high. Judging a cluster
 // against these allows for the many candidates that were tried.
 pub type Chance { highest_scores: List<F64> }
+  claim every value in @highest_scores { value >= 0.0 }
+  claim every at in 0..@highest_scores.size {
+    every earlier in 0..at { @highest_scores[earlier] <= @highest_scores[at] }
+  }
 
 pub fn Chance.new(region: Region, population_limit: Int, reallocations: Int, seed: u64) -> Chance {
+  claim if reallocations >= 0 { result.size() == reallocations }
+  claim if is_ceiling_safe(region) {
+    every real_score: Score {
+      result.as_strong(real_score)
+        == reallocations_as_strong(region, population_limit, reallocations, seed, real_score)
+    }
+  }
+
   batches = parallel.filled_by(reallocations.ceil_div(lanes), batch => {
     first = batch * lanes
-    count = min(lanes, reallocations - first)
-    scan_batch(region, population_limit, reallocate_batch(region, seed, first, count), count)
+    scan_reallocations(region, population_limit, seed, first, min(lanes, reallocations - first))
   })
 
   var highest_scores = batches.flatten()
+  proof batches_join_up(region, population_limit, seed, batches, reallocations)
+  spec in_order_dealt = highest_scores
   highest_scores.sort_by(each => each)
+  prove every real_score: Score {
+    highest_scores.count(each => is_as_strong(each, real_score))
+      == in_order_dealt.count(each => is_as_strong(each, real_score))
+  }
+
+  prove every real_score: Score {
+    if is_ceiling_safe(region) {
+      in_order_dealt.count(each => is_as_strong(each, real_score))
+        == reallocations_as_strong(region, population_limit, reallocations, seed, real_score)
+    }
+  } by {
+    counts_by_number(region, population_limit, seed, in_order_dealt, real_score)
+  }
+
   Chance { highest_scores }
 }
 
 // The share of maps that have a cluster at least this strong. The real map counts as one of them.
-pub fn Chance.p_value(self, real_score: F64) -> F64 {
+pub fn Chance.p_value(self, real_score: Score) -> F64 {
+  claim identical(result, share_of_maps(@as_strong(real_score), @size()))
+
   least = real_score - tie_margin
-  as_strong = @highest_scores.size - @highest_scores.partition_point(each => each < least)
-  (F64(as_strong) + 1.0) / (F64(@highest_scores.size) + 1.0)
+  weaker = @highest_scores.partition_point(each => each < least)
+  prove every at, each in @highest_scores { is_as_strong(each, real_score) == (at >= weaker) }
+  prove @highest_scores[..weaker].count(each => is_as_strong(each, real_score)) == 0
+  prove @highest_scores[weaker..].count(each => is_as_strong(each, real_score)) == @size() - weaker
+  (F64(@highest_scores.size - weaker) + 1.0) / (F64(@highest_scores.size) + 1.0)
+}
+
+pub spec fn Chance.size(self) -> Int { @highest_scores.size }
+
+pub spec fn Chance.as_strong(self, real_score: Score) -> Int {
+  claim 0 <= result <= @size()
+
+  @highest_scores.count(each => is_as_strong(each, real_score))
+}
+
+spec fn is_as_strong(by_chance: F64, real_score: Score) -> Bool { by_chance >= real_score - 1e-7 }
+
+// The p-value when this many of the reallocations are as strong as the real map.
+pub spec fn share_of_maps(as_strong: Int, reallocations: Int) -> F64 {
+  (F64(Size.of(as_strong) else 0) + 1.0) / (F64(Size.of(reallocations) else 0) + 1.0)
+}
+
+// How many of a seed's first reallocations have a candidate, anywhere, that's this strong.
+pub spec fn reallocations_as_strong(
+  region: Region,
+  population_limit: Int,
+  reallocations: Int,
+  seed: u64,
+  real_score: Score,
+) -> Int {
+  range_list(0, reallocations).count(
+    number => is_as_strong(
+      highest_score(region, population_limit, reallocation(region, seed, number)),
+      real_score,
+    )
+  )
 }
 
 // The highest score of any candidate on a map with these signatures, or 0 if none is above average.
 pub spec fn highest_score(region: Region, population_limit: Int, dealt: [Int]) -> Score {
+  opaque
+
   highest_of_centers(region, population_limit, dealt, region.size())
 }
 
@@ -67,6 +132,47 @@ spec fn highest_of_prefixes(region: Region, dealt: [Int], members: [Int], earlie
 
 spec fn higher(record: Score, challenger: Score?) -> Score {
   if challenger is some(value) and value > record { value } else { record }
+}
+
+// Returns the highest scores of `count` reallocations, starting with number `first`.
+fn scan_reallocations(
+  region: Region,
+  population_limit: Int,
+  seed: u64,
+  first: Int,
+  count: Int,
+) -> List<F64> {
+  proved require 0 <= count <= lanes and 0 <= first <= Int.max_value() - count
+  claim result.size == count and are_highest(region, population_limit, seed, first, result)
+
+  dealt = reallocate_batch(region, seed, first, count)
+  scores = scan_batch(region, population_limit, dealt, count)
+  prove every lane in 0..count {
+    identical(
+      highest_score(region, population_limit, in_lane(dealt, lane)),
+      highest_score(region, population_limit, reallocation(region, seed, first + lane)),
+    )
+  }
+
+  scores
+}
+
+spec fn are_highest(
+  region: Region,
+  population_limit: Int,
+  seed: u64,
+  first: Int,
+  scores: [F64],
+) -> Bool {
+  every at, value in scores {
+    value >= 0.0
+      and if is_ceiling_safe(region) {
+        identical(
+          value,
+          highest_score(region, population_limit, reallocation(region, seed, first + at)),
+        )
+      }
+  }
 }
 
 // Returns the highest score in each of the first `count` lanes.

@@ -31,7 +31,9 @@ pub fn reallocate(region: Region, seed: u64, number: Int) -> List<Count> {
 // What `reallocate` returns, for claims to use. A proof can't know that the random draws ever end,
 // so it goes through an optional, which counts as none if they don't.
 pub spec fn reallocation(region: Region, seed: u64, number: Int) -> [Int] {
-  reallocate_if_it_ends(region, seed, number) else []
+  opaque
+
+  reallocate_if_it_ends(region, seed, Int.of(number) else 0) else []
 }
 
 fn reallocate_if_it_ends(region: Region, seed: u64, number: Int) -> List<Count>? {

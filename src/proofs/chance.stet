@@ -68,3 +68,41 @@ proof fn floats_hold_counts(a: Count, b: Count) {
   claim F64(a).to_int() == a
   claim identical(F64(a) + F64(b), F64(a + b))
 }
+
+proof fn batches_join_up(
+  region: Region,
+  population_limit: Int,
+  seed: u64,
+  batches: [List<F64>],
+  reallocations: Int,
+) {
+  require every at, batch in batches {
+    batch.size == min(lanes, reallocations - at * lanes)
+      and are_highest(region, population_limit, seed, at * lanes, batch)
+  }
+
+  claim batches.flat_map(batch => batch).size == max(0, min(batches.size * lanes, reallocations))
+  claim are_highest(region, population_limit, seed, 0, batches.flat_map(batch => batch))
+
+  if batches.last() is some(last) {
+    rest = batches[..batches.size - 1]
+    batches_join_up(region, population_limit, seed, rest, reallocations)
+    prove identical(batches.flat_map(batch => batch), rest.flat_map(batch => batch) + last)
+  }
+}
+
+proof fn counts_by_number(
+  region: Region,
+  population_limit: Int,
+  seed: u64,
+  scores: [F64],
+  real_score: Score,
+) {
+  require is_ceiling_safe(region), are_highest(region, population_limit, seed, 0, scores)
+  claim scores.count(each => is_as_strong(each, real_score))
+    == reallocations_as_strong(region, population_limit, scores.size, seed, real_score)
+
+  if not scores.is_empty() {
+    counts_by_number(region, population_limit, seed, scores[..scores.size - 1], real_score)
+  }
+}
