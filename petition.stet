@@ -60,6 +60,10 @@ export fn find_clusters(
     every cluster in result { cluster.is_sound(Region(districts), options) }
   }
 
+  claim if succeeds {
+    every cluster in result { cluster.is_measured(Region(districts), options) }
+  }
+
   claim if succeeds { numbers_match(cluster_numbers, result) }
 
   // No district is in two clusters.
@@ -74,6 +78,8 @@ export fn find_clusters(
   region = checked_region(districts, cluster_numbers.size)
   check_options(options)
   findings = scan(region, options)
+  prove identical(region, Region(districts))
+  prove every cluster in findings.clusters { cluster.is_measured(region, options) }
   cluster_numbers.copy_from(findings.numbers)
   findings.clusters
 }

@@ -2,11 +2,14 @@
 // as long as chance would rarely produce them.
 
 import parallel
-import ./chance { Chance }
-import ./growth { Grower, is_connected }
+import ./chance { Chance, reallocations_as_strong, share_of_maps }
+import ./growth { Grower, growth_from, is_connected }
 import ./region { Region }
-import ./score { expected_signatures, is_above_average, score }
+import ./score { Score, expected_signatures, group_score, is_above_average, is_ceiling_safe, score }
 import ./totals { has_no_repeats, total_of }
+
+// The centers that one core takes at a time, which share a Grower.
+const centers_per_batch = 256
 
 pub data Options {
   // The most people that a cluster may have.
@@ -46,6 +49,32 @@ pub spec fn Cluster.is_sound(self, region: Region, options: Options) -> Bool {
     and @p_value <= options.significance
 }
 
+// Its districts are a candidate, and its other fields are worked out from them.
+pub spec fn Cluster.is_measured(self, region: Region, options: Options) -> Bool {
+  opaque
+
+  first = @districts.first() else return false
+  value = group_score(region, region.signatures, @districts) else return false
+  @districts.is_prefix_of(growth_from(region, first, options.population_limit))
+    and identical(@score, value)
+    and identical(
+      @expected_signatures,
+      F64(region.total_signatures) * F64(@population) / F64(region.total_population),
+    )
+    and (any as_strong in 0..=options.reallocations {
+      identical(@p_value, share_of_maps(as_strong, options.reallocations))
+    })
+    and if is_ceiling_safe(region) { identical(@p_value, p_value_of(region, options, value)) }
+}
+
+// The share of maps, the real one and its reallocations, that have a candidate this strong.
+pub spec fn p_value_of(region: Region, options: Options, real_score: Score) -> F64 {
+  as_strong = reallocations_as_strong(
+    region, options.population_limit, options.reallocations, options.seed, real_score,
+  )
+  share_of_maps(as_strong, options.reallocations)
+}
+
 // A cluster's districts have its number, and a district with a number is in that cluster.
 pub spec fn numbers_match(numbers: [Int], clusters: [Cluster]) -> Bool {
   (every at, cluster in clusters {
@@ -57,10 +86,12 @@ pub spec fn numbers_match(numbers: [Int], clusters: [Cluster]) -> Bool {
 }
 
 // The first `size` districts that grow from `center`.
-data Candidate { center: Int, size: Int, population: Int, signatures: Int, score: F64 }
+data Candidate { center: Int, size: Int, population: Int, signatures: Int, score: Score }
 
 pub fn scan(region: Region, options: Options) -> Findings {
   claim every cluster in result.clusters { cluster.is_sound(region, options) }
+  claim options.reallocations < 0
+    or every cluster in result.clusters { cluster.is_measured(region, options) }
   claim result.numbers.size == region.size() and numbers_match(result.numbers, result.clusters)
 
   limit = options.population_limit
@@ -71,6 +102,10 @@ pub fn scan(region: Region, options: Options) -> Findings {
   // when they come up, which is soon enough because a replacement is never stronger.
   var queue = Heap.of(first_candidates(region, limit, numbers), is_stronger)
   while queue.pop(is_stronger) is some(queued) {
+    invariant every each in queue.items() { each.is_on(region, limit) }
+    invariant options.reallocations < 0
+      or every cluster in clusters { cluster.is_measured(region, options) }
+
     p_value = chance.p_value(queued.score)
     if not (p_value <= options.significance) { break }
     if numbers[queued.center] != 0 { continue }
@@ -82,6 +117,7 @@ pub fn scan(region: Region, options: Options) -> Findings {
       continue
     }
 
+    prove identical(best.score, queued.score)
     districts = members[..best.size]
     assign(edit numbers, districts, clusters.size + 1)
     clusters.push(Cluster {
@@ -112,15 +148,39 @@ fn is_stronger(a: Candidate, b: Candidate) -> Bool {
 
 // The best candidate of each center that has one.
 fn first_candidates(region: Region, population_limit: Int, numbers: [Int]) -> List<Candidate> {
-  centers = List.filled_by(region.size(), center => center)
+  claim every each in result { each.is_on(region, population_limit) }
+
   parallel
-    .map(centers.chunks(256).list(), batch => {
-      var grower = Grower(region)
-      batch.filter_map(
-        center => best_candidate(region, grower.grow(region, center, population_limit), numbers)
+    .filled_by(region.size().ceil_div(centers_per_batch), batch => {
+      first = batch * centers_per_batch
+      best_of_centers(
+        region,
+        population_limit,
+        numbers,
+        first,
+        min(first + centers_per_batch, region.size()),
       )
     })
     .flatten()
+}
+
+// The same, for the centers from `first` up to `end`.
+fn best_of_centers(
+  region: Region,
+  population_limit: Int,
+  numbers: [Int],
+  first: Int,
+  end: Int,
+) -> List<Candidate> {
+  claim every each in result { each.is_on(region, population_limit) }
+
+  var grower = Grower(region), found = List<Candidate>()
+  for center in first..end {
+    members = grower.grow(region, center, population_limit)
+    if best_candidate(region, members, numbers) is some(best) { found.push(best) }
+  }
+
+  found
 }
 
 // The strongest prefix of `members` that has no district of a cluster, if any is above average.
@@ -132,6 +192,7 @@ fn best_candidate(region: Region, members: [Int], numbers: [Int]) -> Candidate? 
     invariant population == total_of(region.populations, members[..at])
     invariant signatures == total_of(region.signatures, members[..at])
     invariant every earlier in members[..at] { numbers.get(earlier) == 0 }
+    invariant if best is some(so_far) { so_far.is_free_prefix(region, members, numbers) }
 
     if numbers[member] != 0 { break }
     population += region.populations[member]
@@ -144,10 +205,22 @@ fn best_candidate(region: Region, members: [Int], numbers: [Int]) -> Candidate? 
   best
 }
 
-spec fn Candidate.is_free_prefix(self, region: Region, members: [Int], numbers: [Int]) -> Bool {
+// It's one of the map's candidates, with the right totals and score.
+spec fn Candidate.is_on(self, region: Region, population_limit: Int) -> Bool {
+  0 <= @center < region.size()
+    and @is_prefix(region, growth_from(region, @center, population_limit))
+}
+
+spec fn Candidate.is_prefix(self, region: Region, members: [Int]) -> Bool {
   1 <= @size <= members.size
-    and (every member in members[..@size] { numbers.get(member) == 0 })
+    and @center == members[0]
     and @population == total_of(region.populations, members[..@size])
     and @signatures == total_of(region.signatures, members[..@size])
     and is_above_average(region, @signatures, @population)
+    and group_score(region, region.signatures, members[..@size]) is some(value)
+    and identical(value, @score)
+}
+
+spec fn Candidate.is_free_prefix(self, region: Region, members: [Int], numbers: [Int]) -> Bool {
+  @is_prefix(region, members) and every member in members[..@size] { numbers.get(member) == 0 }
 }
