@@ -1,7 +1,10 @@
 // Steadies the signature rates of small districts, and finds where a petition is strong.
 
-import ./src/clusters { Cluster, Options, numbers_match, scan }
+import ./src/clusters {
+  Cluster, Options, leaves_none_out, misses_no_strong_district, numbers_match, scan,
+}
 import ./src/region { Districts, DistrictsProblem, Region }
+import ./src/score { is_ceiling_safe }
 import ./src/smoothing { is_smoothed, neighborhood_is_the_callers, smoothed_rate }
 
 pub type Problem =
@@ -64,6 +67,19 @@ export fn find_clusters(
     every cluster in result { cluster.is_measured(Region(districts), options) }
   }
 
+  // Each cluster is the strongest candidate that's left, and they go on until chance explains the
+  // rest.
+  claim if succeeds {
+    every at, cluster in result {
+      cluster.is_strongest(Region(districts), options.population_limit, result[..at])
+    }
+  }
+
+  claim if succeeds and is_ceiling_safe(Region(districts)) {
+    leaves_none_out(Region(districts), options, result)
+      and misses_no_strong_district(Region(districts), options, cluster_numbers)
+  }
+
   claim if succeeds { numbers_match(cluster_numbers, result) }
 
   // No district is in two clusters.
@@ -81,6 +97,7 @@ export fn find_clusters(
   prove identical(region, Region(districts))
   prove every cluster in findings.clusters { cluster.is_measured(region, options) }
   cluster_numbers.copy_from(findings.numbers)
+  prove cluster_numbers == findings.numbers
   findings.clusters
 }
 

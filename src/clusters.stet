@@ -1,6 +1,8 @@
 // Picks the strongest candidate, then the strongest that shares no district with it, and so on for
 // as long as chance would rarely produce them.
 
+part proofs/clusters
+
 import parallel
 import ./chance { Chance, reallocations_as_strong, share_of_maps }
 import ./growth { Grower, growth_from, is_connected }
@@ -39,6 +41,8 @@ pub data Findings { clusters: List<Cluster>, numbers: List<Int> }
 
 // What every reported cluster has to be.
 pub spec fn Cluster.is_sound(self, region: Region, options: Options) -> Bool {
+  opaque
+
   @districts.size > 0
     and is_connected(region, @districts)
     and has_no_repeats(@districts)
@@ -75,6 +79,47 @@ pub spec fn p_value_of(region: Region, options: Options, real_score: Score) -> F
   share_of_maps(as_strong, options.reallocations)
 }
 
+// No candidate that's apart from the earlier clusters outranks it.
+pub spec fn Cluster.is_strongest(
+  self,
+  region: Region,
+  population_limit: Int,
+  earlier: [Cluster],
+) -> Bool {
+  opaque
+
+  center = @districts.first() else return false
+  every other: Candidate {
+    if other.is_left(region, population_limit, earlier) {
+      not other.outranks(@score, @districts.size, center)
+    }
+  }
+}
+
+// Chance explains every candidate that's apart from the clusters.
+pub spec fn leaves_none_out(region: Region, options: Options, clusters: [Cluster]) -> Bool {
+  opaque
+
+  every other: Candidate {
+    if other.is_left(region, options.population_limit, clusters) {
+      not (p_value_of(region, options, other.score) <= options.significance)
+    }
+  }
+}
+
+// A district that fits the limit, and that chance wouldn't explain even by itself, is in a cluster.
+pub spec fn misses_no_strong_district(region: Region, options: Options, numbers: [Int]) -> Bool {
+  opaque
+
+  every district, people in region.populations {
+    if people <= options.population_limit
+        and group_score(region, region.signatures, [district]) is some(value)
+        and p_value_of(region, options, value) <= options.significance {
+      numbers.get(district) is some(number) and number > 0
+    }
+  }
+}
+
 // A cluster's districts have its number, and a district with a number is in that cluster.
 pub spec fn numbers_match(numbers: [Int], clusters: [Cluster]) -> Bool {
   (every at, cluster in clusters {
@@ -92,6 +137,15 @@ pub fn scan(region: Region, options: Options) -> Findings {
   claim every cluster in result.clusters { cluster.is_sound(region, options) }
   claim options.reallocations < 0
     or every cluster in result.clusters { cluster.is_measured(region, options) }
+  claim every at, cluster in result.clusters {
+    cluster.is_strongest(region, options.population_limit, result.clusters[..at])
+  }
+
+  claim if is_ceiling_safe(region) and options.reallocations >= 0 {
+    leaves_none_out(region, options, result.clusters)
+      and misses_no_strong_district(region, options, result.numbers)
+  }
+
   claim result.numbers.size == region.size() and numbers_match(result.numbers, result.clusters)
 
   limit = options.population_limit
@@ -100,37 +154,102 @@ pub fn scan(region: Region, options: Options) -> Findings {
 
   // The queue has each center's best candidate. Those that overlap a cluster are only replaced
   // when they come up, which is soon enough because a replacement is never stronger.
-  var queue = Heap.of(first_candidates(region, limit, numbers), is_stronger)
-  while queue.pop(is_stronger) is some(queued) {
+  var queue = Queue(first_candidates(region, limit, numbers))
+  loop {
+    invariant numbers.size == region.size() and numbers_match(numbers, clusters)
+    invariant are_reported_rightly(region, options, clusters)
     invariant every each in queue.items() { each.is_on(region, limit) }
-    invariant options.reallocations < 0
-      or every cluster in clusters { cluster.is_measured(region, options) }
+    invariant has_the_best(region, limit, numbers, queue.items(), -1)
 
+    spec waiting = queue.items()
+    queued = queue.pop() else {
+      proof none_is_left(region, options, numbers, clusters, waiting)
+      break
+    }
+
+    proof the_top_is_unbeaten(region, limit, numbers, waiting, queued, queue.items())
     p_value = chance.p_value(queued.score)
-    if not (p_value <= options.significance) { break }
-    if numbers[queued.center] != 0 { continue }
+    if not (p_value <= options.significance) {
+      prove if is_ceiling_safe(region) and options.reallocations >= 0 {
+        leaves_none_out(region, options, clusters)
+      } by {
+        weaker_ones_are_explained(region, options, numbers, clusters, queued)
+      }
 
-    members = grower.grow(region, queued.center, limit)
-    best = best_candidate(region, members, numbers) else continue
-    if best.size != queued.size {
-      queue.push(best, is_stronger)
+      break
+    }
+
+    if numbers[queued.center] != 0 {
+      prove has_the_best(region, limit, numbers, queue.items(), -1)
       continue
     }
 
-    prove identical(best.score, queued.score)
-    districts = members[..best.size]
-    assign(edit numbers, districts, clusters.size + 1)
-    clusters.push(Cluster {
-      districts,
+    members = grower.grow(region, queued.center, limit)
+    best = best_candidate(region, members, numbers) else {
+      prove has_the_best(region, limit, numbers, queue.items(), -1)
+      continue
+    }
+
+    prove best.center == queued.center and best.is_on(region, limit)
+    if best.size != queued.size {
+      spec others = queue.items()
+      queue.push(best)
+      proof the_center_is_covered_again(region, limit, numbers, others, best, queue.items())
+      continue
+    }
+
+    prove identical(best, queued)
+    cluster = Cluster {
+      districts: members[..best.size],
       population: best.population,
       signatures: best.signatures,
       expected_signatures: expected_signatures(region, best.population),
       score: best.score,
       p_value,
-    })
+    }
+
+    proof left_ones_are_free(region, limit, numbers, clusters)
+    prove cluster.is_sound(region, options)
+    prove options.reallocations < 0 or cluster.is_measured(region, options)
+    prove cluster.is_strongest(region, limit, clusters)
+    proof one_more_is_reported(region, options, clusters, cluster)
+    spec before = numbers
+    assign(edit numbers, cluster.districts, clusters.size + 1)
+    proof the_center_is_taken(region, limit, before, numbers, queue.items(), best.center)
+    clusters.push(cluster)
   }
 
+  proof strong_districts_are_candidates(region, options, numbers, clusters)
   Findings { clusters, numbers }
+}
+
+// Candidates, which come out strongest first.
+type Queue { heap: Heap<Candidate> }
+  claim is_heap(@heap.items(), is_stronger)
+
+spec fn Queue.items(self) -> [Candidate] { @heap.items() }
+
+fn Queue.new(take candidates: List<Candidate>) -> Queue {
+  claim every each in result.items() { is_among(each, old candidates) }
+  claim every each in old candidates { is_among(each, result.items()) }
+
+  Queue { heap: Heap.of(candidates, is_stronger) }
+}
+
+fn Queue.push(edit self, candidate: Candidate) {
+  claim is_one_more(@items(), (old self).items(), candidate)
+
+  @heap.push(candidate, is_stronger)
+}
+
+fn Queue.pop(edit self) -> Candidate? {
+  claim (result is none) == (old self).items().is_empty()
+  claim if result is some(top) {
+    is_one_more((old self).items(), @items(), top)
+      and every each in (old self).items() { not is_stronger(each, top) }
+  }
+
+  @heap.pop(is_stronger)
 }
 
 fn assign(edit numbers: [Int], districts: [Int], number: Int) {
@@ -143,25 +262,40 @@ fn assign(edit numbers: [Int], districts: [Int], number: Int) {
 
 // A tie goes to the one with fewer districts, and then to the lower center.
 fn is_stronger(a: Candidate, b: Candidate) -> Bool {
+  claim result == a.outranks(b.score, b.size, b.center)
+
   if a.score != b.score { a.score > b.score } else { (a.size, a.center) < (b.size, b.center) }
 }
 
 // The best candidate of each center that has one.
 fn first_candidates(region: Region, population_limit: Int, numbers: [Int]) -> List<Candidate> {
   claim every each in result { each.is_on(region, population_limit) }
+  claim has_the_best(region, population_limit, numbers, result, -1)
 
-  parallel
-    .filled_by(region.size().ceil_div(centers_per_batch), batch => {
-      first = batch * centers_per_batch
-      best_of_centers(
-        region,
-        population_limit,
-        numbers,
-        first,
-        min(first + centers_per_batch, region.size()),
-      )
-    })
-    .flatten()
+  batches = parallel.filled_by(region.size().ceil_div(centers_per_batch), batch => {
+    first = batch * centers_per_batch
+    best_of_centers(
+      region,
+      population_limit,
+      numbers,
+      first,
+      min(first + centers_per_batch, region.size()),
+    )
+  })
+
+  prove every at, batch in batches {
+    has_the_best_of(
+      region,
+      population_limit,
+      numbers,
+      batch,
+      at * centers_per_batch,
+      min((at + 1) * centers_per_batch, region.size()),
+    )
+  }
+
+  proof batches_have_the_best(region, population_limit, numbers, batches)
+  batches.flatten()
 }
 
 // The same, for the centers from `first` up to `end`.
@@ -173,9 +307,12 @@ fn best_of_centers(
   end: Int,
 ) -> List<Candidate> {
   claim every each in result { each.is_on(region, population_limit) }
+  claim has_the_best_of(region, population_limit, numbers, result, first, end)
 
   var grower = Grower(region), found = List<Candidate>()
   for center in first..end {
+    invariant has_the_best_of(region, population_limit, numbers, found, first, center)
+
     members = grower.grow(region, center, population_limit)
     if best_candidate(region, members, numbers) is some(best) { found.push(best) }
   }
@@ -186,13 +323,26 @@ fn best_of_centers(
 // The strongest prefix of `members` that has no district of a cluster, if any is above average.
 fn best_candidate(region: Region, members: [Int], numbers: [Int]) -> Candidate? {
   claim if result is some(best) { best.is_free_prefix(region, members, numbers) }
+  claim every other: Candidate {
+    if other.is_free_prefix(region, members, numbers) {
+      result is some(best) and not is_stronger(other, best)
+    }
+  }
 
   var best: Candidate? = none, population = 0, signatures = 0
   for at, member in members {
     invariant population == total_of(region.populations, members[..at])
     invariant signatures == total_of(region.signatures, members[..at])
     invariant every earlier in members[..at] { numbers.get(earlier) == 0 }
-    invariant if best is some(so_far) { so_far.is_free_prefix(region, members, numbers) }
+    invariant if best is some(so_far) {
+      so_far.is_free_prefix(region, members, numbers) and so_far.size <= at
+    }
+
+    invariant every other: Candidate {
+      if other.size <= at and other.is_prefix(region, members) {
+        best is some(so_far) and not is_stronger(other, so_far)
+      }
+    }
 
     if numbers[member] != 0 { break }
     population += region.populations[member]
@@ -209,6 +359,25 @@ fn best_candidate(region: Region, members: [Int], numbers: [Int]) -> Candidate? 
 spec fn Candidate.is_on(self, region: Region, population_limit: Int) -> Bool {
   0 <= @center < region.size()
     and @is_prefix(region, growth_from(region, @center, population_limit))
+}
+
+// It's one of the map's candidates, and shares no district with these clusters.
+spec fn Candidate.is_left(
+  self,
+  region: Region,
+  population_limit: Int,
+  clusters: [Cluster],
+) -> Bool {
+  @is_on(region, population_limit)
+    and every district in growth_from(region, @center, population_limit)[..@size] {
+      every cluster in clusters { not cluster.districts.has(district) }
+    }
+}
+
+// The higher score wins, then the one with fewer districts, and then the lower center.
+spec fn Candidate.outranks(self, other_score: F64, size: Int, center: Int) -> Bool {
+  @score > other_score
+    or (@score == other_score and (@size < size or (@size == size and @center < center)))
 }
 
 spec fn Candidate.is_prefix(self, region: Region, members: [Int]) -> Bool {

@@ -27,11 +27,17 @@ pub spec fn is_connected(region: Region, group: [Int]) -> Bool {
 pub spec fn growth_from(region: Region, center: Int, population_limit: Int) -> [Int] {
   opaque
 
+  claim every district in result { district == center or 0 <= district < region.size() }
+  claim total_of(region.populations, [center]) > population_limit or result.first() == center
+
   if total_of(region.populations, [center]) > population_limit { return [] }
   after_turns(region, center, population_limit, region.size())
 }
 
 spec fn after_turns(region: Region, center: Int, population_limit: Int, turns: Int) -> [Int] {
+  claim every district in result { district == center or 0 <= district < region.size() }
+  claim result.first() == center
+
   if turns <= 0 { return [center] }
   group = after_turns(region, center, population_limit, turns - 1)
   member = group.get(turns - 1) else return group
@@ -46,6 +52,9 @@ spec fn after_inviting(
   group: [Int],
   invited: [Int],
 ) -> [Int] {
+  claim every district in result { group.has(district) or invited.has(district) }
+  claim group.is_prefix_of(result)
+
   last = invited.last() else return group
   so_far = after_inviting(region, population_limit, group, invited[..invited.size - 1])
   fits = total_of(region.populations, so_far + [last]) <= population_limit
