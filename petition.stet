@@ -30,7 +30,7 @@ Problem is Shown {
 export fn describe(problem: Problem) -> Text { problem.text() }
 
 // Fills `rates` with each district's smoothed rate, in signatures per person.
-export fn smooth_rates(districts: Districts, edit rates: [F64]) fails Problem {
+export fn smooth_rates(districts: Districts, edit rates: [F64]) fails Problem uses nothing {
   claim succeeds == (districts.is_valid() and rates.size == districts.populations.size)
   claim if fails { identical(rates, old rates) }
   claim if succeeds {
@@ -53,7 +53,7 @@ export fn find_clusters(
   districts: Districts,
   options: Options,
   edit cluster_numbers: [Int],
-) -> List<Cluster> fails Problem {
+) -> List<Cluster> fails Problem uses nothing {
   claim succeeds
     == (districts.is_valid()
       and cluster_numbers.size == districts.populations.size

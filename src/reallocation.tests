@@ -20,6 +20,15 @@ test "the seed and the number decide a reallocation" {
   expect reallocate(region, 1, 1) != reallocate(region, 2, 0)
 }
 
+// A published map can only be made again if a later version deals the same signatures. These were
+// recorded from the library, and cover both ways of drawing.
+test "a seed's reallocations don't change from one version to the next" {
+  populations = [10, 590, 0, 100, 300]
+  expect reallocate(row([12, 0, 0, 0, 0], populations).region(), 2_027, 0) == [0, 10, 0, 2, 0]
+  expect reallocate(row([6_000_000, 0, 0, 0, 0], populations).region(), 2_027, 998)
+    == [60193, 3540639, 0, 598922, 1800246]
+}
+
 test "a district's share has the mean and the variance that its population gives it" {
   region = row([200, 0, 0, 0], [10, 590, 100, 300]).region()
   district = each(0..4)

@@ -237,3 +237,21 @@ fn check_both_ways(neighbors: [List<Int>]) fails DistrictsProblem {
     }
   }
 }
+
+// The order of a neighbor list, a repeat in it, and a district that lists itself make no difference
+// to a region, and the other modules see nothing else of the caller's arrays.
+pub proof fn only_the_borders_matter(a: Region, first: Districts, b: Region, second: Districts) {
+  require a.is_copy_of(first), b.is_copy_of(second)
+  require first.signatures == second.signatures, first.populations == second.populations
+  require every district in 0..first.populations.size {
+    every other in 0..first.populations.size {
+      other == district or first.list(district).has(other) == second.list(district).has(other)
+    }
+  }
+
+  claim identical(a, b)
+
+  prove every district in 0..a.size() { a.neighbors[district] == b.neighbors[district] } by {
+    same_members_sorted(a.neighbors[district], b.neighbors[district], (x, y) => x < y)
+  }
+}

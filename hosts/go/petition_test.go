@@ -115,6 +115,35 @@ func TestARefusalSaysWhyAndFillsInNoNumbers(t *testing.T) {
 	}
 }
 
+func TestNumbersThatOverlapTheInputAreAnErrorAndNotWritten(t *testing.T) {
+	districts := grid(2, 1, 7, 10)
+	if _, err := FindClusters(districts, usual, districts.Signatures); err == nil {
+		t.Error("the call was accepted")
+	}
+	if !slices.Equal(districts.Signatures, []int64{7, 7}) {
+		t.Errorf("the signatures became %v", districts.Signatures)
+	}
+}
+
+// The package copies the options one by one, so each has to be seen to arrive.
+func TestEachOptionReachesTheScan(t *testing.T) {
+	districts := grid(6, 1, 0, 1000)
+	districts.Signatures = []int64{10, 90, 90, 90, 10, 10}
+	options := Options{PopulationLimit: 2999, Reallocations: 19, Significance: 0.05, Seed: 1}
+	numbers := make([]int64, 6)
+	clusters, err := FindClusters(districts, options, numbers)
+	if err != nil {
+		t.Fatal(err)
+	}
+	if !slices.Equal(numbers, []int64{0, 1, 1, 2, 0, 0}) || clusters[0].PValue != 0.05 {
+		t.Errorf("got %v, numbered %v", clusters, numbers)
+	}
+
+	options.Significance = 0.049
+	_, err = FindClusters(districts, options, numbers)
+	expectRefusal(t, err, "there are too few reallocations to reach that significance")
+}
+
 func TestACallThatStopsIsAnErrorAndNotACrash(t *testing.T) {
 	options := usual
 	options.Reallocations = math.MaxInt // No machine has the memory.
