@@ -31,6 +31,7 @@ export fn describe(problem: Problem) -> Text { problem.text() }
 
 // Fills `rates` with each district's smoothed rate, in signatures per person.
 export fn smooth_rates(districts: Districts, edit rates: [F64]) fails Problem uses nothing {
+  claim never panics
   claim succeeds == (districts.is_valid() and rates.size == districts.populations.size)
   claim if fails { identical(rates, old rates) }
   claim if succeeds {

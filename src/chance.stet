@@ -29,7 +29,8 @@ pub type Chance { highest_scores: List<F64> }
   }
 
 pub fn Chance.new(region: Region, population_limit: Int, reallocations: Int, seed: u64) -> Chance {
-  claim if reallocations >= 0 { result.size() == reallocations }
+  proved require reallocations >= 0
+  claim result.size() == reallocations
   claim if is_ceiling_safe(region) {
     every real_score: Score {
       result.as_strong(real_score)
@@ -143,6 +144,7 @@ fn scan_reallocations(
   count: Int,
 ) -> List<F64> {
   proved require 0 <= count <= lanes and 0 <= first <= Int.max_value() - count
+  claim never panics except [score]
   claim result.size == count and are_highest(region, population_limit, seed, first, result)
 
   dealt = reallocate_batch(region, seed, first, count)
@@ -214,6 +216,13 @@ simd fn scan_batch(region: Region, population_limit: Int, dealt: [Row], count: I
         )
       }
 
+      proof is_at_most_the_whole(region.populations, members[..at + 1])
+      prove every lane in 0..count {
+        (signatures[lane] + dealt[member][lane]).to_int(0, max_total) is not none
+      } by {
+        adds_exactly(region, dealt, lane, members, at)
+      }
+
       population += region.populations[member]
       spec sums = signatures
       spec highest = records.highest
@@ -261,7 +270,11 @@ inline fn Records.add(
   population: Count,
   count: Int,
 ) {
-  proved require 0 <= count <= lanes
+  proved require 0 <= count <= lanes and population <= region.total_population
+  proved require every lane in 0..count {
+    (signatures[lane] + row[lane]).to_int(0, max_total) is not none
+  }
+
   claim every lane in 0..lanes {
     identical(signatures[lane], (old signatures)[lane] + row[lane])
   }
@@ -298,6 +311,7 @@ inline fn Records.add(
     }
 
     if not ceiling.may_beat(signatures[lane], @roots[lane]) { continue }
+    prove signatures[lane].to_int(0, max_total) is not none
     whole = signatures[lane].to_int() else panic("a sum of counts is finite")
     value = score(region, whole, population) else continue
     if value <= @highest[lane] { continue }
@@ -359,7 +373,7 @@ fn reallocate_batch(region: Region, seed: u64, first: Int, count: Int) -> List<R
 
 // Each of the first `count` lanes has whole numbers, which add up to the real total.
 spec fn is_batch(region: Region, rows: [Row], count: Int) -> Bool {
-  0 <= count <= lanes and every lane in 0..count {
+  rows.size == region.size() and 0 <= count <= lanes and every lane in 0..count {
     holds(rows, lane, in_lane(rows, lane)) and keeps_the_total(region, in_lane(rows, lane))
   }
 }

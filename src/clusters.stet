@@ -8,7 +8,7 @@ import ./chance { Chance, reallocations_as_strong, share_of_maps }
 import ./growth { Grower, growth_from, is_connected }
 import ./region { Region }
 import ./score { Score, expected_signatures, group_score, is_above_average, is_ceiling_safe, score }
-import ./totals { has_no_repeats, total_of }
+import ./totals { has_no_repeats, is_at_most_the_whole, total_of }
 
 // The centers that one core takes at a time, which share a Grower.
 const centers_per_batch = 256
@@ -134,14 +134,14 @@ pub spec fn numbers_match(numbers: [Int], clusters: [Cluster]) -> Bool {
 data Candidate { center: Int, size: Int, population: Int, signatures: Int, score: Score }
 
 pub fn scan(region: Region, options: Options) -> Findings {
+  proved require options.reallocations >= 0
   claim every cluster in result.clusters { cluster.is_sound(region, options) }
-  claim options.reallocations < 0
-    or every cluster in result.clusters { cluster.is_measured(region, options) }
+  claim every cluster in result.clusters { cluster.is_measured(region, options) }
   claim every at, cluster in result.clusters {
     cluster.is_strongest(region, options.population_limit, result.clusters[..at])
   }
 
-  claim if is_ceiling_safe(region) and options.reallocations >= 0 {
+  claim if is_ceiling_safe(region) {
     leaves_none_out(region, options, result.clusters)
       and misses_no_strong_district(region, options, result.numbers)
   }
@@ -170,9 +170,7 @@ pub fn scan(region: Region, options: Options) -> Findings {
     proof the_top_is_unbeaten(region, limit, numbers, waiting, queued, queue.items())
     p_value = chance.p_value(queued.score)
     if not (p_value <= options.significance) {
-      prove if is_ceiling_safe(region) and options.reallocations >= 0 {
-        leaves_none_out(region, options, clusters)
-      } by {
+      prove if is_ceiling_safe(region) { leaves_none_out(region, options, clusters) } by {
         weaker_ones_are_explained(region, options, numbers, clusters, queued)
       }
 
@@ -210,7 +208,7 @@ pub fn scan(region: Region, options: Options) -> Findings {
 
     proof left_ones_are_free(region, limit, numbers, clusters)
     prove cluster.is_sound(region, options)
-    prove options.reallocations < 0 or cluster.is_measured(region, options)
+    prove cluster.is_measured(region, options)
     prove cluster.is_strongest(region, limit, clusters)
     proof one_more_is_reported(region, options, clusters, cluster)
     spec before = numbers
@@ -269,6 +267,7 @@ fn is_stronger(a: Candidate, b: Candidate) -> Bool {
 
 // The best candidate of each center that has one.
 fn first_candidates(region: Region, population_limit: Int, numbers: [Int]) -> List<Candidate> {
+  proved require numbers.size == region.size()
   claim every each in result { each.is_on(region, population_limit) }
   claim has_the_best(region, population_limit, numbers, result, -1)
 
@@ -306,6 +305,8 @@ fn best_of_centers(
   first: Int,
   end: Int,
 ) -> List<Candidate> {
+  proved require numbers.size == region.size() and first >= 0 and end <= region.size()
+  claim never panics except [score]
   claim every each in result { each.is_on(region, population_limit) }
   claim has_the_best_of(region, population_limit, numbers, result, first, end)
 
@@ -322,6 +323,8 @@ fn best_of_centers(
 
 // The strongest prefix of `members` that has no district of a cluster, if any is above average.
 fn best_candidate(region: Region, members: [Int], numbers: [Int]) -> Candidate? {
+  proved require numbers.size == region.size() and has_no_repeats(members)
+  proved require every member in members { 0 <= member < region.size() }
   claim if result is some(best) { best.is_free_prefix(region, members, numbers) }
   claim every other: Candidate {
     if other.is_free_prefix(region, members, numbers) {
@@ -345,6 +348,8 @@ fn best_candidate(region: Region, members: [Int], numbers: [Int]) -> Candidate? 
     }
 
     if numbers[member] != 0 { break }
+    proof is_at_most_the_whole(region.populations, members[..at + 1])
+    proof is_at_most_the_whole(region.signatures, members[..at + 1])
     population += region.populations[member]
     signatures += region.signatures[member]
     value = score(region, signatures, population) else continue

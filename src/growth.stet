@@ -12,8 +12,12 @@ pub type Grower { is_member: List<Bool> }
   claim every is_marked in @is_member { not is_marked }
 
 pub fn Grower.new(region: Region) -> Grower {
+  claim result.is_for(region)
+
   Grower { is_member: List.filled(region.size(), false) }
 }
+
+pub spec fn Grower.is_for(self, region: Region) -> Bool { @is_member.size == region.size() }
 
 // Each district after the first borders an earlier one.
 pub spec fn is_connected(region: Region, group: [Int]) -> Bool {
@@ -78,6 +82,8 @@ spec fn has_all_that_fit(
 // Returns districts in the order that they join: the center, its neighbors, their neighbors and so
 // on, passing over any that would break the population limit. Each prefix is a candidate cluster.
 pub fn Grower.grow(edit self, region: Region, center: Int, population_limit: Int) -> List<Int> {
+  proved require @is_for(region) and 0 <= center < region.size()
+  claim @is_for(region)
   claim result == growth_from(region, center, population_limit)
   claim is_connected(region, result) and has_no_repeats(result)
   claim result.is_empty() or total_of(region.populations, result) <= population_limit

@@ -1,8 +1,8 @@
 // Shrinks each district's rate toward its local average, by Marshall's local empirical Bayes
 // estimator (Applied Statistics 40, 1991). A district's neighborhood is itself and its neighbors.
 
-import ./region { Count, Districts, Region }
-import ./totals { counts_each_once, has_no_repeats, total_among, total_of }
+import ./region { Count, Districts, Region, max_total }
+import ./totals { counts_each_once, has_no_repeats, is_at_most_the_whole, total_among, total_of }
 
 // Signatures per person, which is 0 where there are no people.
 spec fn per_person(signatures: Int, people: Int) -> F64 {
@@ -37,6 +37,7 @@ pub fn own_rate(region: Region, district: Int) -> F64 {
 
 // The rate of the district's neighborhood, taken as a whole.
 pub fn local_average(region: Region, district: Int) -> F64 {
+  proved require 0 <= district < region.size()
   spec members = [district] + region.neighbors[district]
 
   claim identical(
@@ -71,6 +72,7 @@ pub proof fn neighborhood_is_the_callers(
 }
 
 pub fn smoothed_rate(region: Region, district: Int) -> F64 {
+  proved require 0 <= district < region.size()
   claim is_between(result, own_rate(region, district), local_average(region, district))
   claim region.populations[district] > 0 or result == local_average(region, district)
 
@@ -80,13 +82,24 @@ pub fn smoothed_rate(region: Region, district: Int) -> F64 {
 }
 
 fn neighborhood_total(region: Region, counts: [Count], district: Int) -> Count {
+  proved require 0 <= district < region.size()
+    and counts.size == region.size()
+    and counts.sum() <= max_total
+  claim never panics
+  claim result == total_of(counts, [district] + region.neighbors[district])
+
+  spec others = region.neighbors[district]
+  prove has_no_repeats([district] + others)
+  proof is_at_most_the_whole(counts, [district] + others)
+  prove total_of(counts, [district] + others)
+    == counts[district] + others.sum(other => counts[other])
   counts[district] + region.neighbors[district].sum(other => counts[other])
 }
 
 // How far to trust the district's own rate, from 0 to 1. It's the share of that rate's variance
 // that comes from real differences between districts, and not from chance.
 fn own_weight(region: Region, district: Int, average: F64) -> F64 {
-  proved require 0.0 <= average <= 2e12
+  proved require 0 <= district < region.size() and 0.0 <= average <= 2e12
   claim 0.0 <= result <= 1.0
 
   population = region.populations[district]
@@ -100,6 +113,9 @@ fn own_weight(region: Region, district: Int, average: F64) -> F64 {
 // How much the neighborhood's rates vary beyond what chance explains, which is negative if they
 // vary less than that. The neighborhood has to have people.
 fn real_variance(region: Region, district: Int, average: F64) -> F64 {
+  proved require 0 <= district < region.size()
+  claim never panics
+
   var squares = 0.0, people = 0.0, peopled_districts = 0.0
   for member in region.neighbors[district] + [district] {
     population = F64(region.populations[member])

@@ -42,11 +42,7 @@ proof fn scans_one_more(
   claim is_scanned(region, dealt, group, earlier, sum, raised(region, record, sum, population))
 
   is_at_most_the_whole(region.populations, group)
-  is_at_most_the_whole(dealt, members[..at])
-  is_at_most_the_whole(dealt, group)
-  prove total_of(dealt, group) == total_of(dealt, members[..at]) + dealt[members[at]]
-  floats_hold_counts(total_of(dealt, members[..at]), dealt[members[at]])
-  floats_hold_counts(total_of(dealt, group), 0)
+  adds_exactly(region, rows, lane, members, at)
   if is_ceiling_safe(region) {
     prove ceiling_allows(region, total_of(dealt, group), population, record)
     prove identical(
@@ -54,6 +50,25 @@ proof fn scans_one_more(
       higher(record, group_score(region, dealt, group)),
     )
   }
+}
+
+proof fn adds_exactly(region: Region, rows: [Row], lane: Int, members: [Int], at: Int) {
+  spec dealt = in_lane(rows, lane)
+  spec sum = total_of(dealt, members[..at + 1])
+
+  require 0 <= at < members.size, has_no_repeats(members)
+  require every member in members { 0 <= member < region.size() }
+  require holds(rows, lane, dealt), keeps_the_total(region, dealt)
+
+  claim 0 <= total_of(dealt, members[..at]) <= sum <= region.total_signatures
+  claim identical(F64(total_of(dealt, members[..at])) + rows[members[at]][lane], F64(sum))
+  claim F64(sum).to_int() == sum and F64(sum).to_int(0, max_total) == sum
+
+  is_at_most_the_whole(dealt, members[..at])
+  is_at_most_the_whole(dealt, members[..at + 1])
+  prove sum == total_of(dealt, members[..at]) + dealt[members[at]]
+  floats_hold_counts(total_of(dealt, members[..at]), dealt[members[at]])
+  floats_hold_counts(sum, 0)
 }
 
 proof fn lane_reads_back(region: Region, rows: [Row], lane: Int, dealt: [Int]) {

@@ -22,7 +22,7 @@ spec fn is_one_more(more: [Candidate], fewer: [Candidate], extra: Candidate) -> 
 spec fn are_reported_rightly(region: Region, options: Options, clusters: [Cluster]) -> Bool {
   every at, cluster in clusters {
     cluster.is_sound(region, options)
-      and (options.reallocations < 0 or cluster.is_measured(region, options))
+      and cluster.is_measured(region, options)
       and cluster.is_strongest(region, options.population_limit, clusters[..at])
   }
 }
@@ -163,7 +163,7 @@ proof fn one_more_is_reported(
   cluster: Cluster,
 ) {
   require are_reported_rightly(region, options, clusters), cluster.is_sound(region, options)
-  require options.reallocations < 0 or cluster.is_measured(region, options)
+  require cluster.is_measured(region, options)
   require cluster.is_strongest(region, options.population_limit, clusters)
   claim are_reported_rightly(region, options, clusters + [cluster])
 
