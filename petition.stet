@@ -95,9 +95,11 @@ export fn find_clusters(
   region = checked_region(districts, cluster_numbers.size)
   check_options(options)
   findings = scan(region, options)
+  cluster_numbers.copy_from(findings.numbers)
+
+  // The claims name the region by its input. Without these steps, their search is long.
   prove identical(region, Region(districts))
   prove every cluster in findings.clusters { cluster.is_measured(region, options) }
-  cluster_numbers.copy_from(findings.numbers)
   prove cluster_numbers == findings.numbers
   findings.clusters
 }

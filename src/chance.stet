@@ -45,22 +45,7 @@ pub fn Chance.new(region: Region, population_limit: Int, reallocations: Int, see
 
   var highest_scores = batches.flatten()
   proof batches_join_up(region, population_limit, seed, batches, reallocations)
-  spec in_order_dealt = highest_scores
   highest_scores.sort_by(each => each)
-  prove every real_score: Score {
-    highest_scores.count(each => is_as_strong(each, real_score))
-      == in_order_dealt.count(each => is_as_strong(each, real_score))
-  }
-
-  prove every real_score: Score {
-    if is_ceiling_safe(region) {
-      in_order_dealt.count(each => is_as_strong(each, real_score))
-        == reallocations_as_strong(region, population_limit, reallocations, seed, real_score)
-    }
-  } by {
-    counts_by_number(region, population_limit, seed, in_order_dealt, real_score)
-  }
-
   Chance { highest_scores }
 }
 
@@ -70,9 +55,6 @@ pub fn Chance.p_value(self, real_score: Score) -> F64 {
 
   least = real_score - tie_margin
   weaker = @highest_scores.partition_point(each => each < least)
-  prove every at, each in @highest_scores { is_as_strong(each, real_score) == (at >= weaker) }
-  prove @highest_scores[..weaker].count(each => is_as_strong(each, real_score)) == 0
-  prove @highest_scores[weaker..].count(each => is_as_strong(each, real_score)) == @size() - weaker
   (F64(@highest_scores.size - weaker) + 1.0) / (F64(@highest_scores.size) + 1.0)
 }
 
@@ -148,15 +130,7 @@ fn scan_reallocations(
   claim result.size == count and are_highest(region, population_limit, seed, first, result)
 
   dealt = reallocate_batch(region, seed, first, count)
-  scores = scan_batch(region, population_limit, dealt, count)
-  prove every lane in 0..count {
-    identical(
-      highest_score(region, population_limit, in_lane(dealt, lane)),
-      highest_score(region, population_limit, reallocation(region, seed, first + lane)),
-    )
-  }
-
-  scores
+  scan_batch(region, population_limit, dealt, count)
 }
 
 spec fn are_highest(
@@ -287,11 +261,6 @@ inline fn Records.add(
   ceiling = Ceiling(region, population)
   var contenders = 0
   for lane in 0..lanes {
-    invariant every later in lane..lanes { identical(signatures[later], (old signatures)[later]) }
-    invariant every done in 0..lane {
-      identical(signatures[done], (old signatures)[done] + row[done])
-    }
-
     invariant contenders > 0
       or every done in 0..lane { not ceiling.may_beat(signatures[done], @roots[done]) }
 
@@ -305,13 +274,7 @@ inline fn Records.add(
       @highest[other] >= 0.0 and identical(@roots[other], @highest[other].sqrt())
     }
 
-    invariant every other in lane..lanes { identical(@highest[other], (old @highest)[other]) }
-    invariant every done in 0..lane {
-      identical(@highest[done], raised(region, (old @highest)[done], signatures[done], population))
-    }
-
     if not ceiling.may_beat(signatures[lane], @roots[lane]) { continue }
-    prove signatures[lane].to_int(0, max_total) is not none
     whole = signatures[lane].to_int() else panic("a sum of counts is finite")
     value = score(region, whole, population) else continue
     if value <= @highest[lane] { continue }
@@ -339,7 +302,6 @@ fn reallocate_batch(region: Region, seed: u64, first: Int, count: Int) -> List<R
 
   var rows = List<Row>.filled(region.size(), [0.0; lanes])
   for lane in 0..count {
-    invariant rows.size == region.size()
     invariant every done in 0..lane {
       keeps_the_total(region, reallocation(region, seed, first + done))
     }
@@ -348,16 +310,7 @@ fn reallocate_batch(region: Region, seed: u64, first: Int, count: Int) -> List<R
 
     dealt = reallocate(region, seed, first + lane)
     prove dealt == reallocation(region, seed, first + lane)
-    for district, share in dealt {
-      invariant rows.size == region.size()
-      invariant every done in 0..lane {
-        holds(rows, done, reallocation(region, seed, first + done))
-      }
-
-      invariant every done in 0..district { identical(rows[done][lane], F64(dealt[done])) }
-
-      rows[district][lane] = F64(share)
-    }
+    for district, share in dealt { rows[district][lane] = F64(share) }
   }
 
   prove every lane in 0..count {
@@ -366,8 +319,6 @@ fn reallocate_batch(region: Region, seed: u64, first: Int, count: Int) -> List<R
     lane_reads_back(region, rows, lane, reallocation(region, seed, first + lane))
   }
 
-  prove every lane in 0..count { keeps_the_total(region, in_lane(rows, lane)) }
-  prove every lane in 0..count { holds(rows, lane, in_lane(rows, lane)) }
   rows
 }
 
@@ -383,6 +334,7 @@ spec fn in_lane(rows: [Row], lane: Int) -> [Int] {
   rows.map(row => (row.get(lane) else 0.0).to_int() else 0)
 }
 
+// The lane's floats are exactly these whole numbers.
 spec fn holds(rows: [Row], lane: Int, dealt: [Int]) -> Bool {
   opaque
 

@@ -156,16 +156,12 @@ pub fn scan(region: Region, options: Options) -> Findings {
   // when they come up, which is soon enough because a replacement is never stronger.
   var queue = Queue(first_candidates(region, limit, numbers))
   loop {
-    invariant numbers.size == region.size() and numbers_match(numbers, clusters)
     invariant are_reported_rightly(region, options, clusters)
     invariant every each in queue.items() { each.is_on(region, limit) }
     invariant has_the_best(region, limit, numbers, queue.items(), -1)
 
     spec waiting = queue.items()
-    queued = queue.pop() else {
-      proof none_is_left(region, options, numbers, clusters, waiting)
-      break
-    }
+    queued = queue.pop() else break
 
     proof the_top_is_unbeaten(region, limit, numbers, waiting, queued, queue.items())
     p_value = chance.p_value(queued.score)
@@ -177,16 +173,10 @@ pub fn scan(region: Region, options: Options) -> Findings {
       break
     }
 
-    if numbers[queued.center] != 0 {
-      prove has_the_best(region, limit, numbers, queue.items(), -1)
-      continue
-    }
+    if numbers[queued.center] != 0 { continue }
 
     members = grower.grow(region, queued.center, limit)
-    best = best_candidate(region, members, numbers) else {
-      prove has_the_best(region, limit, numbers, queue.items(), -1)
-      continue
-    }
+    best = best_candidate(region, members, numbers) else continue
 
     prove best.center == queued.center and best.is_on(region, limit)
     if best.size != queued.size {
@@ -207,9 +197,7 @@ pub fn scan(region: Region, options: Options) -> Findings {
     }
 
     proof left_ones_are_free(region, limit, numbers, clusters)
-    prove cluster.is_sound(region, options)
     prove cluster.is_measured(region, options)
-    prove cluster.is_strongest(region, limit, clusters)
     proof one_more_is_reported(region, options, clusters, cluster)
     spec before = numbers
     assign(edit numbers, cluster.districts, clusters.size + 1)
@@ -282,17 +270,6 @@ fn first_candidates(region: Region, population_limit: Int, numbers: [Int]) -> Li
     )
   })
 
-  prove every at, batch in batches {
-    has_the_best_of(
-      region,
-      population_limit,
-      numbers,
-      batch,
-      at * centers_per_batch,
-      min((at + 1) * centers_per_batch, region.size()),
-    )
-  }
-
   proof batches_have_the_best(region, population_limit, numbers, batches)
   batches.flatten()
 }
@@ -312,8 +289,6 @@ fn best_of_centers(
 
   var grower = Grower(region), found = List<Candidate>()
   for center in first..end {
-    invariant has_the_best_of(region, population_limit, numbers, found, first, center)
-
     members = grower.grow(region, center, population_limit)
     if best_candidate(region, members, numbers) is some(best) { found.push(best) }
   }

@@ -100,29 +100,19 @@ pub fn Grower.grow(edit self, region: Region, center: Int, population_limit: Int
   var members: List<Int> = [center], next = 0
   @is_member[center] = true
   while next < members.size {
-    invariant every member in members { @is_member[member] }
-    invariant every district, is_marked in @is_member { is_marked == members.has(district) }
-    invariant 0 <= next <= members.size and members.first() == center
-    invariant is_connected(region, members) and has_no_repeats(members)
     invariant members == after_turns(region, center, population_limit, next)
-    invariant every done in 0..next {
-      has_all_that_fit(region, population_limit, members, region.neighbors[members[done]])
-    }
-
     invariant population == total_of(region.populations, members) and population <= population_limit
 
     spec before = members
     spec invited = region.neighbors[members[next]]
     for at, neighbor in region.neighbors[members[next]] {
       invariant every district, is_marked in @is_member { is_marked == members.has(district) }
-      invariant before.is_prefix_of(members)
       invariant members == after_inviting(region, population_limit, before, invited[..at])
       invariant has_all_that_fit(region, population_limit, members, invited[..at])
       invariant every done in 0..next {
         has_all_that_fit(region, population_limit, members, region.neighbors[before[done]])
       }
 
-      invariant is_connected(region, members) and has_no_repeats(members)
       invariant population == total_of(region.populations, members)
         and population <= population_limit
 

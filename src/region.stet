@@ -191,13 +191,6 @@ fn checked_borders(districts: Districts) -> List<List<Int>> fails DistrictsProbl
     neighbors.push(checked_neighbors(district, districts.listed_by(district), size))
   }
 
-  prove every district in 0..size {
-    every other in 0..size {
-      other == district or neighbors[district].has(other) == districts.list(district).has(other)
-    }
-  }
-
-  prove districts.has_two_way_borders() == is_two_way(neighbors)
   check_both_ways(neighbors)
   neighbors
 }

@@ -64,7 +64,6 @@ pub proof fn neighborhood_is_the_callers(
     == total_among(counts, [district] + districts.list(district))
 
   members = [district] + region.neighbors[district]
-  prove has_no_repeats(members)
   counts_each_once(counts, members)
   prove every other in 0..counts.size {
     members.has(other) == ([district] + districts.list(district)).has(other)
@@ -88,11 +87,7 @@ fn neighborhood_total(region: Region, counts: [Count], district: Int) -> Count {
   claim never panics
   claim result == total_of(counts, [district] + region.neighbors[district])
 
-  spec others = region.neighbors[district]
-  prove has_no_repeats([district] + others)
-  proof is_at_most_the_whole(counts, [district] + others)
-  prove total_of(counts, [district] + others)
-    == counts[district] + others.sum(other => counts[other])
+  proof is_at_most_the_whole(counts, [district] + region.neighbors[district])
   counts[district] + region.neighbors[district].sum(other => counts[other])
 }
 

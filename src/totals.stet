@@ -38,9 +38,4 @@ pub proof fn is_at_most_the_whole(counts: [Int], group: [Int]) {
   claim 0 <= total_of(counts, group) <= counts.sum()
 
   counts_each_once(counts, group)
-  sum_le(
-    range_list(0, counts.size),
-    district => if group.has(district) { counts[district] } else { 0 },
-    district => counts[district],
-  )
 }

@@ -65,18 +65,12 @@ proof fn adds_exactly(region: Region, rows: [Row], lane: Int, members: [Int], at
   claim F64(sum).to_int() == sum and F64(sum).to_int(0, max_total) == sum
 
   is_at_most_the_whole(dealt, members[..at])
-  is_at_most_the_whole(dealt, members[..at + 1])
-  prove sum == total_of(dealt, members[..at]) + dealt[members[at]]
   floats_hold_counts(total_of(dealt, members[..at]), dealt[members[at]])
-  floats_hold_counts(sum, 0)
 }
 
 proof fn lane_reads_back(region: Region, rows: [Row], lane: Int, dealt: [Int]) {
   require keeps_the_total(region, dealt), holds(rows, lane, dealt)
   claim in_lane(rows, lane) == dealt
-
-  prove every share in dealt { 0 <= share <= max_total }
-  prove every share in dealt { F64(share).to_int() == share } by { floats_hold_counts(share, 0) }
 }
 
 proof fn floats_hold_counts(a: Count, b: Count) {
@@ -102,22 +96,5 @@ proof fn batches_join_up(
   if batches.last() is some(last) {
     rest = batches[..batches.size - 1]
     batches_join_up(region, population_limit, seed, rest, reallocations)
-    prove identical(batches.flat_map(batch => batch), rest.flat_map(batch => batch) + last)
-  }
-}
-
-proof fn counts_by_number(
-  region: Region,
-  population_limit: Int,
-  seed: u64,
-  scores: [F64],
-  real_score: Score,
-) {
-  require is_ceiling_safe(region), are_highest(region, population_limit, seed, 0, scores)
-  claim scores.count(each => is_as_strong(each, real_score))
-    == reallocations_as_strong(region, population_limit, scores.size, seed, real_score)
-
-  if not scores.is_empty() {
-    counts_by_number(region, population_limit, seed, scores[..scores.size - 1], real_score)
   }
 }

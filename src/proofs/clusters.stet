@@ -101,7 +101,6 @@ proof fn batches_have_the_best(
   if batches.last() is some(last) {
     rest = batches[..batches.size - 1]
     batches_have_the_best(region, population_limit, numbers, rest)
-    prove identical(batches.flat_map(batch => batch), rest.flat_map(batch => batch) + last)
   }
 }
 
@@ -166,22 +165,6 @@ proof fn one_more_is_reported(
   require cluster.is_measured(region, options)
   require cluster.is_strongest(region, options.population_limit, clusters)
   claim are_reported_rightly(region, options, clusters + [cluster])
-
-  prove every at in 0..clusters.size + 1 { identical((clusters + [cluster])[..at], clusters[..at]) }
-}
-
-proof fn none_is_left(
-  region: Region,
-  options: Options,
-  numbers: [Int],
-  clusters: [Cluster],
-  queued: [Candidate],
-) {
-  require numbers.size == region.size(), numbers_match(numbers, clusters)
-  require queued.is_empty(), has_the_best(region, options.population_limit, numbers, queued, -1)
-  claim leaves_none_out(region, options, clusters)
-
-  left_ones_are_free(region, options.population_limit, numbers, clusters)
 }
 
 proof fn the_top_is_unbeaten(
@@ -255,7 +238,5 @@ proof fn strong_districts_are_candidates(
         score: value,
       }.is_left(region, options.population_limit, clusters)
     }
-  } by {
-    prove growth_from(region, district, options.population_limit)[..1] == [district]
   }
 }
