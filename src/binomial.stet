@@ -43,24 +43,29 @@ fn by_inversion(edit rng: Rng, trials: Count, chance: F64) -> Count {
   }
 }
 
-// Hörmann's transformed rejection, BTRS, which needs a mean of at least 10. The constants, and the
-// names a, b, u and v, are from "The generation of binomial random variates" (1993).
+// Hörmann's transformed rejection, BTRS, which needs a mean of at least 10.
 fn by_rejection(edit rng: Rng, trials: Count, chance: F64) -> Count {
+  loop {
+    u = rng.float() - 0.5
+    v = rng.float()
+    if accepted_count(trials, chance, u, v) is some(count) { return count }
+  }
+}
+
+// The count that u proposes, unless v rejects it. The constants, and the names a, b, u and v, are
+// from "The generation of binomial random variates" (1993).
+inline fn accepted_count(trials: Count, chance: F64, u: F64, v: F64) -> Count? {
   mean = F64(trials) * chance
   spread = (mean * (1.0 - chance)).sqrt()
   b = 1.15 + 2.53 * spread
   a = -0.0873 + 0.0248 * b + 0.01 * chance
 
-  loop {
-    u = rng.float() - 0.5
-    v = rng.float()
-    edge = 0.5 - u.abs()
-    count = ((2.0 * a / edge + b) * u + mean + 0.5).floor().to_int(0, trials) else continue
-    if edge >= 0.07 and v <= 0.92 - 4.2 / b { return count }
+  edge = 0.5 - u.abs()
+  count = try ((2.0 * a / edge + b) * u + mean + 0.5).floor().to_int(0, trials)
+  if edge >= 0.07 and v <= 0.92 - 4.2 / b { return count }
 
-    height = v * (2.83 + 5.1 / b) * spread / (a / (edge * edge) + b)
-    if height.ln() <= log_ratio_to_mode(F64(count), F64(trials), chance) { return count }
-  }
+  height = v * (2.83 + 5.1 / b) * spread / (a / (edge * edge) + b)
+  if height.ln() <= log_ratio_to_mode(F64(count), F64(trials), chance) { count } else { none }
 }
 
 // The log of this count's probability over that of the likeliest count.

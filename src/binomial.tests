@@ -55,6 +55,36 @@ test "draws follow the distribution, by either method and on either side of a ha
   expect chi_squared < cells + 4.0 * (2.0 * cells).sqrt()
 }
 
+// The share of the values of v, from 0 to 1, that accept this u.
+fn accepted_share(trials: Count, chance: F64, u: F64) -> F64 {
+  var low = 0.0, high = 1.0
+  for _ in 0..24 {
+    middle = (low + high) / 2.0
+    if accepted_count(trials, chance, u, middle) is none { high = middle } else { low = middle }
+  }
+
+  low
+}
+
+// A slip in one of the method's constants is too small for random draws to show.
+test "rejection gives each count its probability, when it's added up over u and v" {
+  set_time_limit(120s)
+  (trials, chance) = each((20, 0.5), (250, 0.04), (400, 0.3))
+  steps = 100_000
+  var weights = List.filled(trials + 1, 0.0), total = 0.0
+  for step in 0..steps {
+    u = (F64(step) + 0.5) / F64(steps) - 0.5
+    count = accepted_count(trials, chance, u, 0.0) else continue
+    share = accepted_share(trials, chance, u)
+    weights[count] += share
+    total += share
+  }
+
+  for count, probability in probabilities(trials, chance) {
+    expect (weights[count] / total).is_near(probability, 2.0 / F64(steps))
+  }
+}
+
 test "the mean and the variance are right for the most trials" {
   part = each(3, 1_000, max_total / 3, max_total - 3)
   draws = 20_000.0

@@ -1,6 +1,6 @@
 import random
 import ./region { max_total }
-import ./samples { Sketch, grid, row, with_borders }
+import ./samples { Sample, Sketch, grid, row, with_borders }
 
 test "a worked example" {
   // The middle district's neighborhood has 60 signatures among 300 people, an average of 0.2.
@@ -63,6 +63,37 @@ test "a smoothed rate lies between the own rate and the local average" (sketch: 
     own = F64(sample.signatures[district]) / F64(max(sample.populations[district], 1))
     average = F64(signatures) / F64(max(people, 1))
     expect min(own, average) <= smoothed_rate(region, district) <= max(own, average)
+  }
+}
+
+// Marshall's estimator as the paper gives it, from the caller's arrays.
+fn plain_rate(sample: Sample, district: Int) -> F64 {
+  listed = sample.districts().listed_by(district)
+  near = List
+    .filled_by(sample.populations.size, other => other)
+    .filter(other => (other == district or listed.has(other)) and sample.populations[other] > 0)
+  if near.is_empty() { return 0.0 }
+
+  people = F64(near.sum(other => sample.populations[other]))
+  mean = F64(near.sum(other => sample.signatures[other])) / people
+  if not near.has(district) or mean == 0.0 { return mean }
+
+  var spread = 0.0
+  for other in near {
+    size = F64(sample.populations[other])
+    spread += size / people * (F64(sample.signatures[other]) / size - mean).powi(2)
+  }
+
+  variance = max(spread - mean / (people / F64(near.size)), 0.0)
+  size = F64(sample.populations[district])
+  mean + (F64(sample.signatures[district]) / size - mean) * variance / (variance + mean / size)
+}
+
+test "a rate moves as far as the plain formula says" (sketch: Sketch) {
+  sample = sketch.sample()
+  region = sample.region()
+  for district in 0..region.size() {
+    expect smoothed_rate(region, district).is_near(plain_rate(sample, district), 1e-9)
   }
 }
 
