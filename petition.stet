@@ -1,7 +1,8 @@
 // Steadies the signature rates of small districts, and finds where a petition is strong.
 
 import ./src/clusters {
-  Cluster, Options, leaves_none_out, misses_no_strong_district, numbers_match, scan,
+  Cluster, Options, are_the_strongest, have_exact_p_values, leaves_none_out,
+  misses_no_strong_district, numbers_match, scan,
 }
 import ./src/region { Districts, DistrictsProblem, Region }
 import ./src/score { is_ceiling_safe }
@@ -64,20 +65,13 @@ export fn find_clusters(
     every cluster in result { cluster.is_sound(Region(districts), options) }
   }
 
-  claim if succeeds {
-    every cluster in result { cluster.is_measured(Region(districts), options) }
-  }
+  // Each cluster's figures come from its districts, and it's the strongest candidate that's left.
+  claim if succeeds { are_the_strongest(Region(districts), options, result) }
 
-  // Each cluster is the strongest candidate that's left, and they go on until chance explains the
-  // rest.
-  claim if succeeds {
-    every at, cluster in result {
-      cluster.is_strongest(Region(districts), options.population_limit, result[..at])
-    }
-  }
-
+  // The p-values count the reallocations, and the clusters go on until chance explains the rest.
   claim if succeeds and is_ceiling_safe(Region(districts)) {
-    leaves_none_out(Region(districts), options, result)
+    have_exact_p_values(Region(districts), options, result)
+      and leaves_none_out(Region(districts), options, result)
       and misses_no_strong_district(Region(districts), options, cluster_numbers)
   }
 
@@ -99,8 +93,10 @@ export fn find_clusters(
 
   // The claims name the region by its input. Without these steps, their search is long.
   prove identical(region, Region(districts))
-  prove every cluster in findings.clusters { cluster.is_measured(region, options) }
-  prove cluster_numbers == findings.numbers
+  prove if is_ceiling_safe(region) { have_exact_p_values(region, options, findings.clusters) }
+  prove have_exact_p_values(region, options, findings.clusters)
+    == have_exact_p_values(Region(districts), options, findings.clusters)
+  prove is_ceiling_safe(region) == is_ceiling_safe(Region(districts))
   findings.clusters
 }
 

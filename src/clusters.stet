@@ -53,8 +53,17 @@ pub spec fn Cluster.is_sound(self, region: Region, options: Options) -> Bool {
     and @p_value <= options.significance
 }
 
+pub spec fn are_the_strongest(region: Region, options: Options, clusters: [Cluster]) -> Bool {
+  opaque
+
+  every at, cluster in clusters {
+    cluster.is_measured(region, options)
+      and cluster.is_strongest(region, options.population_limit, clusters[..at])
+  }
+}
+
 // Its districts are a candidate, and its other fields are worked out from them.
-pub spec fn Cluster.is_measured(self, region: Region, options: Options) -> Bool {
+spec fn Cluster.is_measured(self, region: Region, options: Options) -> Bool {
   opaque
 
   first = @districts.first() else return false
@@ -68,11 +77,20 @@ pub spec fn Cluster.is_measured(self, region: Region, options: Options) -> Bool 
     and (any as_strong in 0..=options.reallocations {
       identical(@p_value, share_of_maps(as_strong, options.reallocations))
     })
-    and if is_ceiling_safe(region) { identical(@p_value, p_value_of(region, options, value)) }
+}
+
+pub spec fn have_exact_p_values(region: Region, options: Options, clusters: [Cluster]) -> Bool {
+  opaque
+
+  every cluster in clusters {
+    cluster.score >= 0.0 and identical(cluster.p_value, p_value_of(region, options, cluster.score))
+  }
 }
 
 // The share of maps, the real one and its reallocations, that have a candidate this strong.
 pub spec fn p_value_of(region: Region, options: Options, real_score: Score) -> F64 {
+  opaque
+
   as_strong = reallocations_as_strong(
     region, options.population_limit, options.reallocations, options.seed, real_score,
   )
@@ -80,7 +98,7 @@ pub spec fn p_value_of(region: Region, options: Options, real_score: Score) -> F
 }
 
 // No candidate that's apart from the earlier clusters outranks it.
-pub spec fn Cluster.is_strongest(
+spec fn Cluster.is_strongest(
   self,
   region: Region,
   population_limit: Int,
@@ -136,13 +154,10 @@ data Candidate { center: Int, size: Int, population: Int, signatures: Int, score
 pub fn scan(region: Region, options: Options) -> Findings {
   proved require options.reallocations >= 0
   claim every cluster in result.clusters { cluster.is_sound(region, options) }
-  claim every cluster in result.clusters { cluster.is_measured(region, options) }
-  claim every at, cluster in result.clusters {
-    cluster.is_strongest(region, options.population_limit, result.clusters[..at])
-  }
-
+  claim are_the_strongest(region, options, result.clusters)
   claim if is_ceiling_safe(region) {
-    leaves_none_out(region, options, result.clusters)
+    have_exact_p_values(region, options, result.clusters)
+      and leaves_none_out(region, options, result.clusters)
       and misses_no_strong_district(region, options, result.numbers)
   }
 
@@ -157,6 +172,7 @@ pub fn scan(region: Region, options: Options) -> Findings {
   var queue = Queue(first_candidates(region, limit, numbers))
   loop {
     invariant are_reported_rightly(region, options, clusters)
+    invariant if is_ceiling_safe(region) { have_exact_p_values(region, options, clusters) }
     invariant every each in queue.items() { each.is_on(region, limit) }
     invariant has_the_best(region, limit, numbers, queue.items(), -1)
 
@@ -198,6 +214,8 @@ pub fn scan(region: Region, options: Options) -> Findings {
 
     proof left_ones_are_free(region, limit, numbers, clusters)
     prove cluster.is_measured(region, options)
+    prove if is_ceiling_safe(region) { identical(p_value, p_value_of(region, options, best.score)) }
+    prove if is_ceiling_safe(region) { have_exact_p_values(region, options, clusters + [cluster]) }
     proof one_more_is_reported(region, options, clusters, cluster)
     spec before = numbers
     assign(edit numbers, cluster.districts, clusters.size + 1)
