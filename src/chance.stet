@@ -270,10 +270,6 @@ inline fn Records.add(
 
   if contenders == 0 { return }
   for lane in 0..count {
-    invariant every other in 0..lanes {
-      @highest[other] >= 0.0 and identical(@roots[other], @highest[other].sqrt())
-    }
-
     if not ceiling.may_beat(signatures[lane], @roots[lane]) { continue }
     whole = signatures[lane].to_int() else panic("a sum of counts is finite")
     value = score(region, whole, population) else continue

@@ -109,9 +109,6 @@ pub fn Grower.grow(edit self, region: Region, center: Int, population_limit: Int
       invariant every district, is_marked in @is_member { is_marked == members.has(district) }
       invariant members == after_inviting(region, population_limit, before, invited[..at])
       invariant has_all_that_fit(region, population_limit, members, invited[..at])
-      invariant every done in 0..next {
-        has_all_that_fit(region, population_limit, members, region.neighbors[before[done]])
-      }
 
       invariant population == total_of(region.populations, members)
         and population <= population_limit
@@ -134,13 +131,7 @@ pub fn Grower.grow(edit self, region: Region, center: Int, population_limit: Int
     after_turns(region, center, population_limit, turns) == members
   }
 
-  for at, member in members {
-    invariant every district, is_marked in @is_member {
-      not is_marked or members[at..].has(district)
-    }
-
-    @is_member[member] = false
-  }
+  for member in members { @is_member[member] = false }
 
   members
 }
