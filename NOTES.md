@@ -19,7 +19,9 @@ The spec is a short brief, so these were decided here.
 4. Each random reallocation has exactly the real number of signatures.
 5. A smoothed rate lies between the district's own rate and its local average.
 6. A reported cluster has more support than the rest of the map, and chance would rarely produce it.
+   No candidate that meets this is left out, unless it overlaps a cluster that's at least as strong.
 7. The same districts, options and seed always give the same answer.
+8. Good input is never refused.
 
 ## Other rules
 - A call that is refused leaves the caller's arrays as they were.
@@ -27,7 +29,7 @@ The spec is a short brief, so these were decided here.
 - Growth takes a district's neighbors in the order of their numbers, and passes over any that would
   break the population limit. So renumbering the districts can change a cluster's edge.
 - Of two candidates with the same score, the one with fewer districts wins, and then the one that
-  grew from the lower district.
+  grew from the lower district. If their counts differ, rounding may settle a tie first.
 - A reallocation that scores up to 10^-7 less than a cluster counts as just as strong, so that
   rounding can't hide a tie and make the p-value too small.
 - Options that no cluster could meet because there are too few reallocations are refused.

@@ -70,22 +70,47 @@ the population take 0.04 s, and 35,000 with a limit of 5% take 9 to 14 s. It use
 
 ## What's proved
 These hold for every call that returns.
-- Every reported cluster is connected, stays within the population limit, and shares no district
-  with another.
-- Its population and signatures are its districts' totals, its rate is above the whole map's, and
-  the p-value that it's given is within the significance.
-- The cluster numbers mark exactly the districts of each cluster.
-- Each random reallocation has exactly the real number of signatures, and none where nobody lives.
+- A call is accepted just when its input is good, and one that's refused fills in nothing.
+- The order of a neighbor list, a repeat in it, and a district that lists itself make no difference.
+  A call reads no clock, file or outside randomness.
 - A smoothed rate lies between the district's own rate and its local average, even after rounding.
-- A call that's refused fills in nothing.
+  The claim works both out from your arrays. A district with no people gets its local average.
+- Candidates grow from every district that fits the limit, nearest neighbors first, and stop only
+  when no neighbor fits.
+- Every reported cluster is one of those candidates. It's connected, stays within the population
+  limit, and shares no district with another. The cluster numbers mark exactly its districts.
+- Its population and signatures are its districts' totals, its expected signatures and score are
+  worked out from those, and its rate is above the whole map's.
+- No candidate that's apart from the earlier clusters scores higher than it.
+- Its p-value is within the significance, and is a number of maps, at least 1, out of the real one
+  and the reallocations that you asked for.
+- Each random reallocation has exactly the real number of signatures, and none where nobody lives.
+  That goes for the rows of floats that the scan reads, too.
+
+The scan of the reallocations skips the candidates that a cheap ceiling says can't set a record.
+**That ceiling is only tested.** Given that it's right, these are proved as well:
+- A p-value counts the real map, and exactly those of the seed's reallocations that have a candidate
+  as strong.
+- No cluster is left out: every candidate that's apart from the reported ones has a p-value above the
+  significance. So a district that fits the limit, and is significant by itself, is in a cluster.
+
+The proofs assume that work on several cores gives a plain loop's result. They don't say that a call
+ends, or how long it takes.
 
 ## What's only tested
-- That good input is accepted and bad input is refused.
-- That the strongest clusters are the ones found, and their scores and p-values. The fast scan is
-  compared with a plain one, and noise raises false alarms about as often as the significance says.
-- That reallocations follow the populations, and that a seed repeats its answer on any number of cores.
+- That the score is Kulldorff's ratio. The proofs take the library's formula as given, and the tests
+  compare whole answers with a plain scan that has its own growth and score.
+- That the ceiling never rules out a record.
+- That reallocations follow the populations, and that noise raises false alarms about as often as the
+  significance says.
+- That a seed repeats its answer on any number of cores, and its reallocations in later versions.
 - How far a rate moves toward its local average.
+- Which reason a refusal gives.
 - The Go package.
 
-Some indexes and sums are checked at run time. If such a check fails, or an allocation does, Go gets
-an error and carries on.
+## What's checked at run time
+Each score is checked to be a number of at least 0. Smoothing is proved not to panic, and so are
+dealing and scanning the reallocations and finding each district's best candidate, apart from the
+checks in the score. Elsewhere in the scan, some indexes and sums rely on checks at run time. If a
+check fails, an allocation does, or the array to fill overlaps the input, Go gets an error and
+carries on.
