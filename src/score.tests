@@ -108,3 +108,8 @@ test "the ceiling rules out a group that's well short of a score" {
   ceiling = Ceiling(map_with(100_000, 1_000_000), 10_000)
   expect not ceiling.may_beat(1_100.0, 6.0.sqrt())  // It scores 4.9.
 }
+
+test "the ceiling rules out a lone signature that's well short of a score" {
+  ceiling = Ceiling(map_with(3, 1_000_000), 10_000)
+  expect not ceiling.may_beat(1.0, 6.0.sqrt())  // It scores 2.7.
+}
