@@ -1,4 +1,5 @@
 import random
+import ./binomial { binomial }
 import ./region { max_total }
 import ./samples { row }
 
@@ -112,4 +113,25 @@ test "the ceiling rules out a group that's well short of a score" {
 test "the ceiling rules out a lone signature that's well short of a score" {
   ceiling = Ceiling(map_with(3, 1_000_000), 10_000)
   expect not ceiling.may_beat(1.0, 6.0.sqrt())  // It scores 2.7.
+}
+
+// The scan slows down whenever one of a batch's 128 reallocations gets past the ceiling.
+test "chance seldom gets a group past the ceiling, however many people signed" {
+  total = each(1, 2, 3, 10, 30, 100, 1_000, 100_000, 6_000_000, max_total)
+  (districts, people) = (35_000, 1_500)
+  region = map_with(total, districts * people)
+  record = 9.0  // Most reallocations of a map this size score higher.
+
+  var rng = random.new(total)
+  for doublings in 0..=14 {
+    population = people << doublings
+    ceiling = Ceiling(region, population)
+    var contenders = 0
+    for _ in 0..5_000 {
+      signatures = binomial(edit rng, total, population, region.total_population)
+      if ceiling.may_beat(F64(signatures), record.sqrt()) { contenders += 1 }
+    }
+
+    expect contenders < 5_000 / 128
+  }
 }
