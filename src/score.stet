@@ -52,9 +52,8 @@ pub spec fn group_score(region: Region, dealt: [Int], group: [Int]) -> Score? {
 // A cheap upper bound on the scores of groups with one population.
 //
 // Say that a group has x signatures more than the e that are expected, and that r are expected in
-// the rest of the map. Its score is then at most x^2 (1 / 2e + 1 / r), since ln(1 + t) is at most
-// t, and at most t (2 + t) / (2 + 2t) when t is positive. So to score over s, it needs more than
-// e + step * sqrt(s) signatures.
+// the rest of the map. Its score is then at most x^2 (w + 1 / r), where w is `inside_weight`, since
+// ln(1 + t) is at most t. So to score over s, it needs more than e + step * sqrt(s) signatures.
 pub type Ceiling { expected: F64, step: F64 }
 
 pub fn Ceiling.new(region: Region, population: Count) -> Ceiling {
@@ -65,8 +64,17 @@ pub fn Ceiling.new(region: Region, population: Count) -> Ceiling {
   // Both are lowered by far more than any rounding here or in `score`.
   Ceiling {
     expected: expected * (1.0 - 1e-12),
-    step: (2.0 * expected * rest / (rest + 2.0 * expected)).sqrt() * (1.0 - 1e-6),
+    step: (1.0 - 1e-6) / (inside_weight(expected) + 1.0 / rest).sqrt(),
   }
+}
+
+// The most that ((e + x) ln(1 + x / e) - x) / x^2 can be. It falls as x grows, from 1 / 2e at 0.
+fn inside_weight(expected: F64) -> F64 {
+  if expected >= 0.5 { return 0.5 / expected }
+
+  // 1 / 2e would rule out too little here, so start from one signature, the fewest that can score.
+  excess = 1.0 - expected
+  (-expected.ln() - excess) / (excess * excess)
 }
 
 // False only if these signatures can't score over the square of `root`.

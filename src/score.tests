@@ -102,6 +102,18 @@ test "the ceiling never rules out a score, at any mix of magnitudes" (seed: u64)
   }
 }
 
+test "the ceiling never rules out a score where less than one signature is expected" (seed: u64) {
+  var rng = random.new(seed)
+  for _ in 0..50 {
+    everyone = 1 + up_to(edit rng, max_total - 1)
+    total = 1 + up_to(edit rng, everyone - 1)
+    region = map_with(total, everyone)
+    for population in [up_to(edit rng, everyone / total), everyone / total / 2] {
+      for signatures in 1..=min(total, 8) { expect_under_ceiling(region, signatures, population) }
+    }
+  }
+}
+
 // A number from 0 to `most`, which is as likely to have few digits as many.
 fn up_to(edit rng: random.Rng, most: Int) -> Int { rng.below(min(most, 1 << rng.below(41)) + 1) }
 
