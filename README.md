@@ -5,12 +5,16 @@ and finds connected groups of districts whose support chance would rarely produc
 
 - **Smoothing** moves each district's rate toward its *local average*, which is the rate of the
   district and its neighbors together. The fewer people it has, the further it moves (Marshall's
-  local empirical Bayes estimator).
+  local empirical Bayes estimator). A tiny district with several signatures can still stand out, and
+  one with no neighbors doesn't move.
 - **The scan** grows candidates outward from each district, nearest neighbors first, up to a
   population limit. It scores their real signatures by Kulldorff's likelihood ratio, and reports the
   strongest that don't overlap. A cluster's p-value is the share of seeded random reallocations that
-  have one as strong anywhere on the map. Candidates are roughly round, so a long, thin area may come
-  out as several clusters, and a cluster may take in some weak districts.
+  have one as strong anywhere on the map. Candidates are roughly round, except where they cross
+  districts with no people, and their edges depend on how the districts are numbered. So a strong
+  area of another shape may be split or missed, and a cluster may take in weak or empty districts.
+
+NOTES.md has examples of these limits, as questions for the owner.
 
 ## Build it and run the demo
 You need Stet, Go 1.22 or later, and a C compiler for cgo.
@@ -63,10 +67,12 @@ Rates are signatures per person. Cluster 1 is the strongest, and 0 means none. B
 `*InputError` that says what's wrong. Both of two neighbors have to list each other, and signatures
 and populations may each add up to 10^12. Goroutines may call at the same time.
 
-A scan's time grows with the districts, the districts that fit in the limit, and the reallocations,
-but not with the signatures. With 999 reallocations on four cores, 650 districts with a limit of half
-the population take 0.04 s, and 35,000 with a limit of 5% take 9 to 14 s. It uses every core, unless
-`STET_CORES` says fewer, and about 1 KB per district on each.
+A scan's time grows with the districts, the districts that fit in the limit, and the reallocations.
+With 999 reallocations on four cores, 650 districts with a limit of half the population take under
+0.1 s, and 35,000 with a limit of 5% take 9 to 17 s. A petition with under 100 signatures takes up to
+twice as long. Districts with no people always fit, so **thousands of them that touch can make a scan
+take minutes**: merge them or leave them out. A call can't be canceled. It uses a core for each 128
+reallocations, up to all of them or `STET_CORES`, and about 1 KB per district on each.
 
 ## What's proved
 These hold for every call that returns.
@@ -82,8 +88,7 @@ These hold for every call that returns.
 - Its population and signatures are its districts' totals, its expected signatures and score are
   worked out from those, and its rate is above the whole map's.
 - No candidate that's apart from the earlier clusters scores higher than it.
-- Its p-value is within the significance, and is a number of maps, at least 1, out of the real one
-  and the reallocations that you asked for.
+- Its p-value is at most the significance, and at least 1 / (reallocations + 1).
 - Each random reallocation has exactly the real number of signatures, and none where nobody lives.
   That goes for the rows of floats that the scan reads, too.
 
@@ -91,8 +96,9 @@ The scan of the reallocations skips the candidates that a cheap ceiling says can
 **That ceiling is only tested.** Given that it's right, these are proved as well:
 - A p-value counts the real map, and exactly those of the seed's reallocations that have a candidate
   as strong.
-- No cluster is left out: every candidate that's apart from the reported ones has a p-value above the
-  significance. So a district that fits the limit, and is significant by itself, is in a cluster.
+- No significant candidate is left out, unless it overlaps a reported cluster. So a district that
+  fits the limit, and is significant by itself, is in a cluster. This says nothing of a connected
+  group that isn't a candidate, and most aren't.
 
 The proofs assume that work on several cores gives a plain loop's result. They don't say that a call
 ends, or how long it takes.
@@ -100,7 +106,7 @@ ends, or how long it takes.
 ## What's only tested
 - That the score is Kulldorff's ratio. The proofs take the library's formula as given, and the tests
   compare whole answers with a plain scan that has its own growth and score.
-- That the ceiling never rules out a record.
+- That the ceiling never rules out a record, and that it rules out nearly everything else.
 - That reallocations follow the populations, and that noise raises false alarms about as often as the
   significance says.
 - That a seed repeats its answer on any number of cores, and its reallocations in later versions.
