@@ -71,8 +71,9 @@ A scan's time grows with the districts, the districts that fit in the limit, and
 With 999 reallocations on four cores, 650 districts with a limit of half the population take under
 0.1 s, and 35,000 with a limit of 5% take 9 to 17 s. A petition with under 100 signatures takes up to
 twice as long. Districts with no people always fit, so **thousands of them that touch can make a scan
-take minutes**: merge them or leave them out. A call can't be canceled. It uses a core for each 128
-reallocations, up to all of them or `STET_CORES`, and about 1 KB per district on each.
+take minutes**. Leave them out, unless a cluster has to cross them. A call can't be canceled. It uses
+a core for each 128 reallocations, up to all of them or `STET_CORES`, and about 1 KB per district on
+each.
 
 ## What's proved
 These hold for every call that returns.
