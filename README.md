@@ -14,7 +14,15 @@ and finds connected groups of districts whose support chance would rarely produc
   districts with no people, and their edges depend on how the districts are numbered. So a strong
   area of another shape may be split or missed, and a cluster may take in weak or empty districts.
 
-NOTES.md has examples of these limits, as questions for the owner.
+## Limits
+- Only one order of growth is tried from each district. On a 10 by 10 grid where each district has
+  100 signatures, a row of ten with 125 is missed. So are two side by side with 132, which have
+  p = 0.006 once one of them is renumbered.
+- A district where nobody signed can get the cluster number of two strong ones on either side of it.
+- 5 signatures from 5 people, between two districts of 1,000 at 1%, are smoothed only to 50%. An
+  island keeps its own rate, even if that's 3 signatures from 5 people.
+- Signatures are treated as Poisson counts, which errs toward fewer clusters if a large share of
+  people signed: 88% of 1,000 people, where 80% signed elsewhere, is put down to chance.
 
 ## Build it and run the demo
 You need Stet, Go 1.22 or later, and a C compiler for cgo.
