@@ -49,6 +49,52 @@ test "a refused call leaves the cluster numbers as they were" {
   expect numbers == [9, 9]
 }
 
+// Scans as the petitions office does, and returns the cluster numbers and the clusters.
+fn office_scan(sample: Sample, population_limit: Int) -> (List<Int>, List<Cluster>) {
+  options = Options { population_limit, reallocations: 999, significance: 0.01, seed: 1 }
+  var numbers = List.filled(sample.populations.size, -1)
+  clusters = find_clusters(sample.districts(), options, edit numbers)
+  (numbers, clusters)
+}
+
+fn scores(clusters: [Cluster]) -> List<Text> { clusters.map(cluster => cluster.score.to_fixed(2)) }
+
+test "a town stands apart from a hamlet on the far side of a moor" {
+  sample = row([90, 0, 0, 0, 2, 10, 10], [1_000, 0, 0, 0, 5, 1_000, 1_000])
+  (numbers, clusters) = office_scan(sample, 1_500)
+  expect numbers == [1, 0, 0, 0, 0, 0, 0]
+  expect (clusters[0].population, clusters[0].signatures) == (1_000, 90)
+  expect scores(clusters) == ["52.44"]
+}
+
+fn towns_two_apart() -> Sample {
+  row([90, 0, 0, 80, 10, 10], [1_000, 0, 0, 1_000, 1_000, 1_000])
+}
+
+test "two empty districts keep two towns apart" {
+  (numbers, clusters) = office_scan(towns_two_apart(), 2_000)
+  expect numbers == [1, 0, 0, 2, 0, 0]
+  expect scores(clusters) == ["22.10", "13.23"]
+}
+
+fn towns_one_apart() -> Sample { row([90, 0, 80, 10, 10], [1_000, 0, 1_000, 1_000, 1_000]) }
+
+test "a cluster may cross one empty district" {
+  (numbers, clusters) = office_scan(towns_one_apart(), 2_000)
+  expect numbers == [1, 1, 1, 0, 0]
+  expect scores(clusters) == ["67.76"]
+}
+
+test "a border between two empty districts still has to be listed by both" {
+  sample = Sample {
+    ..towns_two_apart(),
+    neighbor_starts: [0, 1, 3, 4, 6, 8, 9],
+    neighbors: [1, 0, 2, 3, 2, 4, 3, 5, 4],
+  }
+
+  expect office_scan(sample, 2_000) fails :districts(:one_way_neighbor(1, 2))
+}
+
 // Whether one can walk between any two of the group's districts without leaving it.
 fn can_walk_through(districts: Districts, group: [Int]) -> Bool {
   var reached = Set.of(group.first_items(1))
