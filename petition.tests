@@ -95,12 +95,17 @@ test "a border between two empty districts still has to be listed by both" {
   expect office_scan(sample, 2_000) fails :districts(:one_way_neighbor(1, 2))
 }
 
-// Whether one can walk between any two of the group's districts without leaving it.
+// Whether one can walk between any two of the group's districts without leaving it, or stepping
+// from one empty district to another.
 fn can_walk_through(districts: Districts, group: [Int]) -> Bool {
   var reached = Set.of(group.first_items(1))
   for _ in group {
     for from in reached.keys() {
-      reached.extend(districts.listed_by(from).filter(to => group.has(to)))
+      for to in districts.listed_by(from) {
+        if group.has(to) and districts.populations[from] + districts.populations[to] > 0 {
+          reached.add(to)
+        }
+      }
     }
   }
 
@@ -186,6 +191,15 @@ test "the answer is a plain scan's, on small maps that are full of ties" (seed: 
   }
 
   _ = expect_plain_answer(grid(signatures, populations, 3), options)
+}
+
+test "the answer is a plain scan's, on maps that are about half empty" (seed: u64) {
+  var rng = random.new(seed)
+  populations: List<Int> = List.filled_by(16, _ => rng.below(2) * (1 + rng.below(20)))
+  signatures: List<Int> = populations.map(people => rng.below(people + 1))
+  limit = 1 + rng.below(80)
+  options = Options { population_limit: limit, reallocations: 9, significance: 1.0, seed }
+  _ = expect_plain_answer(grid(signatures, populations, 4), options)
 }
 
 test "the answer is a plain scan's, with several batches and a significance that cuts it short" {

@@ -19,10 +19,13 @@ pub fn Grower.new(region: Region) -> Grower {
 
 pub spec fn Grower.is_for(self, region: Region) -> Bool { @is_member.size == region.size() }
 
-// Each district after the first borders an earlier one.
+// Each district after the first borders an earlier one, and one of those two has people.
 pub spec fn is_connected(region: Region, group: [Int]) -> Bool {
   (every district in group { 0 <= district < region.size() }) and every at in 1..group.size {
-    any earlier in 0..at { region.neighbors[group[earlier]].has(group[at]) }
+    any earlier in 0..at {
+      region.neighbors[group[earlier]].has(group[at])
+        and (region.populations[group[earlier]] > 0 or region.populations[group[at]] > 0)
+    }
   }
 }
 

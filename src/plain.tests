@@ -3,7 +3,9 @@
 
 import ./samples { Sample }
 
+// A border between two districts that both have no people doesn't count.
 fn are_neighbors(sample: Sample, a: Int, b: Int) -> Bool {
+  if sample.populations[a] == 0 and sample.populations[b] == 0 { return false }
   sample.neighbors[sample.neighbor_starts[a]..sample.neighbor_starts[a + 1]].has(b)
 }
 
