@@ -1,21 +1,17 @@
 # Notes
 
 ## Open questions about the spec
-The owner has ruled that both of these are faults.
-- **Should growth go on through districts with no people?** It does, however far, since they always
-  fit. So a town and a hamlet of 5 on opposite sides of a moor can be one cluster of 422 districts.
-  It's slow too: 10,000 districts take 22 s and not 0.4 s if 65% are empty, and 35,000 take many
-  minutes. Growth could stop at the first district that doesn't fit, or count empty ones toward a
-  limit on districts.
+The owner has ruled that this is a fault.
 - **What if a district is over the population limit by itself?** It's never in a cluster, however
   strong, and nothing says so. If every district is, the answer is "no clusters". That call could be
   refused, as one with too few reallocations is.
 
 ## Rules that must always hold
-1. Every reported cluster is connected.
+1. Every reported cluster is connected, without any step from one empty district to another.
 2. No reported cluster has more people than the population limit.
 3. No district is in two clusters, and the cluster numbers say just what the clusters do.
-4. Each random reallocation has exactly the real number of signatures.
+4. Each random reallocation has exactly the real number of signatures, and is judged on the same
+   candidates as the real signatures.
 5. A smoothed rate lies between the district's own rate and its local average.
 6. A reported cluster has more support than the rest of the map, and chance would rarely produce it.
    No candidate that meets this is left out, unless it overlaps a cluster that's at least as strong.

@@ -10,9 +10,12 @@ and finds connected groups of districts whose support chance would rarely produc
 - **The scan** grows candidates outward from each district, nearest neighbors first, up to a
   population limit. It scores their real signatures by Kulldorff's likelihood ratio, and reports the
   strongest that don't overlap. A cluster's p-value is the share of seeded random reallocations that
-  have one as strong anywhere on the map. Candidates are roughly round, except where they cross
+  have one as strong anywhere on the map. Candidates are roughly round, except where they meet
   districts with no people, and their edges depend on how the districts are numbered. So a strong
   area of another shape may be split or missed, and a cluster may take in weak or empty districts.
+- **Empty land** stops a candidate: in the scan, a border between two districts that both have no
+  people doesn't count. So a cluster may cross one empty district, such as a park or a river, but
+  never steps from one to another. Both sides still have to list such a border.
 
 ## Limits
 - Only one order of growth is tried from each district. On a 10 by 10 grid where each district has
@@ -78,10 +81,9 @@ and populations may each add up to 10^12. Goroutines may call at the same time.
 A scan's time grows with the districts, the districts that fit in the limit, and the reallocations.
 With 999 reallocations on four cores, 650 districts with a limit of half the population take under
 0.1 s, and 35,000 with a limit of 5% take 9 to 17 s. A petition with under 100 signatures takes up to
-twice as long. Districts with no people always fit, so **thousands of them that touch can make a scan
-take minutes**. Leave them out, unless a cluster has to cross them. A call can't be canceled. It uses
-a core for each 128 reallocations, up to all of them or `STET_CORES`, and about 1 KB per district on
-each.
+twice as long. With a limit of 0.5%, a grid of 35,000 takes a second or two, whether none of its
+districts are empty or most are. A call can't be canceled. It uses a core for each 128 reallocations,
+up to all of them or `STET_CORES`, and about 1 KB per district on each.
 
 ## What's proved
 These hold for every call that returns.
@@ -91,9 +93,10 @@ These hold for every call that returns.
 - A smoothed rate lies between the district's own rate and its local average, even after rounding.
   The claim works both out from your arrays. A district with no people gets its local average.
 - Candidates grow from every district that fits the limit, nearest neighbors first, and stop only
-  when no neighbor fits.
-- Every reported cluster is one of those candidates. It's connected, stays within the population
-  limit, and shares no district with another. The cluster numbers mark exactly its districts.
+  when no neighbor fits. Two districts that both have no people don't count as neighbors here.
+- Every reported cluster is one of those candidates. It's connected without any step from one empty
+  district to another, stays within the population limit, and shares no district with another. The
+  cluster numbers mark exactly its districts.
 - Its population and signatures are its districts' totals, its expected signatures and score are
   worked out from those, and its rate is above the whole map's.
 - No candidate that's apart from the earlier clusters scores higher than it.
@@ -119,6 +122,7 @@ ends, or how long it takes.
 - That reallocations follow the populations, and that noise raises false alarms about as often as the
   significance says.
 - That a seed repeats its answer on any number of cores, and its reallocations in later versions.
+- That empty land doesn't slow the scan of a large grid.
 - How far a rate moves toward its local average.
 - Which reason a refusal gives.
 - The Go package.

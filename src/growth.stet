@@ -2,6 +2,9 @@
 //
 // Growth looks only at borders and populations. So the real signatures and every reallocation are
 // judged on the same candidates, which is what makes the comparison fair.
+//
+// A border between two districts with no people doesn't count. Such districts always fit the limit,
+// so growth would otherwise run across any amount of empty land.
 
 import ./region { Region }
 import ./totals { has_no_repeats, total_of }
@@ -49,34 +52,44 @@ spec fn after_turns(region: Region, center: Int, population_limit: Int, turns: I
   group = after_turns(region, center, population_limit, turns - 1)
   member = group.get(turns - 1) else return group
   invited = region.neighbors.get(member) else return group
-  after_inviting(region, population_limit, group, invited)
+  after_inviting(region, population_limit, group, member, invited)
 }
 
-// Each district that's invited joins, unless it's in the group already or doesn't fit.
+spec fn are_both_empty(region: Region, a: Int, b: Int) -> Bool {
+  region.populations.get(a) == 0 and region.populations.get(b) == 0
+}
+
+// Each district that `member` invites joins, unless it's in the group already, or doesn't fit, or
+// neither of the two has people.
 spec fn after_inviting(
   region: Region,
   population_limit: Int,
   group: [Int],
+  member: Int,
   invited: [Int],
 ) -> [Int] {
   claim every district in result { group.has(district) or invited.has(district) }
   claim group.is_prefix_of(result)
 
   last = invited.last() else return group
-  so_far = after_inviting(region, population_limit, group, invited[..invited.size - 1])
+  so_far = after_inviting(region, population_limit, group, member, invited[..invited.size - 1])
+  if are_both_empty(region, member, last) { return so_far }
   fits = total_of(region.populations, so_far + [last]) <= population_limit
   if fits and not so_far.has(last) { so_far + [last] } else { so_far }
 }
 
-// Each of these districts is in the group, or is too large to join it.
+// Each of these neighbors of `member` is in the group, or is too large to join it, unless neither
+// of the two has people.
 spec fn has_all_that_fit(
   region: Region,
   population_limit: Int,
   group: [Int],
+  member: Int,
   others: [Int],
 ) -> Bool {
   every other in others {
     group.has(other)
+      or are_both_empty(region, member, other)
       or total_of(region.populations, group) + (region.populations.get(other) else 0)
         > population_limit
   }
@@ -91,10 +104,11 @@ pub fn Grower.grow(edit self, region: Region, center: Int, population_limit: Int
   claim is_connected(region, result) and has_no_repeats(result)
   claim result.is_empty() or total_of(region.populations, result) <= population_limit
 
-  // It starts whenever the center fits, and stops only when no neighbor does.
+  // It starts whenever the center fits, and stops only when nothing fits across a border that
+  // counts.
   claim region.populations[center] > population_limit or result.first() == center
   claim every member in result {
-    has_all_that_fit(region, population_limit, result, region.neighbors[member])
+    has_all_that_fit(region, population_limit, result, member, region.neighbors[member])
   }
 
   var population: Int = region.populations[center]
@@ -106,12 +120,15 @@ pub fn Grower.grow(edit self, region: Region, center: Int, population_limit: Int
     invariant members == after_turns(region, center, population_limit, next)
     invariant population == total_of(region.populations, members) and population <= population_limit
 
+    member = members[next]
+    is_empty = region.populations[member] == 0
     spec before = members
-    spec invited = region.neighbors[members[next]]
-    for at, neighbor in region.neighbors[members[next]] {
+    spec invited = region.neighbors[member]
+    for at, neighbor in region.neighbors[member] {
       invariant every district, is_marked in @is_member { is_marked == members.has(district) }
-      invariant members == after_inviting(region, population_limit, before, invited[..at])
-      invariant has_all_that_fit(region, population_limit, members, invited[..at])
+      invariant members == after_inviting(region, population_limit, before, member, invited[..at])
+      invariant has_all_that_fit(region, population_limit, members, member, invited[..at])
+      invariant is_connected(region, members)
 
       invariant population == total_of(region.populations, members)
         and population <= population_limit
@@ -119,6 +136,8 @@ pub fn Grower.grow(edit self, region: Region, center: Int, population_limit: Int
       if @is_member[neighbor] or region.populations[neighbor] > population_limit - population {
         continue
       }
+
+      if is_empty and region.populations[neighbor] == 0 { continue }
 
       @is_member[neighbor] = true
       members.push(neighbor)

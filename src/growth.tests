@@ -28,6 +28,12 @@ test "growth crosses a district with no people, but not the sea" {
   expect grown(region, 0, 100) == [0, 1, 2]
 }
 
+test "an empty district joins only by way of one with people" {
+  expect grown(row([0; 4], [5, 0, 0, 5]).region(), 0, 100) == [0, 1]
+  expect grown(row([0; 4], [5, 0, 0, 5]).region(), 1, 100) == [1, 0]
+  expect grown(grid([0; 4], [0, 0, 5, 5], 2).region(), 0, 100) == [0, 2, 3, 1]
+}
+
 test "growth is connected, fits, and stops only when it must" (sketch: Sketch, limit: u16) {
   region = sketch.sample().region()
   var grower = Grower(region)
@@ -39,10 +45,11 @@ test "growth is connected, fits, and stops only when it must" (sketch: Sketch, l
     expect room >= 0
     for at, member in members {
       expect not members[..at].has(member)
-      expect at == 0 or members[..at].any(earlier => region.neighbors[earlier].has(member))
-      expect region.neighbors[member].all(
-        other => members.has(other) or region.populations[other] > room
+      reachable = region.neighbors[member].filter(
+        other => region.populations[member] + region.populations[other] > 0
       )
+      expect at == 0 or members[..at].any(earlier => reachable.has(earlier))
+      expect reachable.all(other => members.has(other) or region.populations[other] > room)
     }
   }
 }

@@ -8,7 +8,9 @@ import (
 	"reflect"
 	"slices"
 	"sync"
+	"syscall"
 	"testing"
+	"time"
 )
 
 // grid makes a map of equal districts, each of which borders those beside, above and below it.
@@ -238,6 +240,59 @@ func TestAWholeCountry(t *testing.T) {
 	}
 	if !slices.Equal(numbers, planted) {
 		t.Errorf("got %v, want just the planted cluster", clusters)
+	}
+}
+
+// countryWithEmptyLand has 35,000 districts, and about this share of them are empty. The others
+// have 1,000 to 3,000 people, of whom about 5% signed.
+func countryWithEmptyLand(share float64) Districts {
+	districts := grid(200, 175, 0, 0)
+	random := rand.New(rand.NewSource(1))
+	for district := range districts.Populations {
+		if random.Float64() < share {
+			continue
+		}
+		districts.Populations[district] = 1000 + random.Int63n(2001)
+		for range districts.Populations[district] {
+			if random.Float64() < 0.05 {
+				districts.Signatures[district]++
+			}
+		}
+	}
+	return districts
+}
+
+// processorTime depends less than the clock does on what else the machine is doing.
+func processorTime(t *testing.T) time.Duration {
+	var usage syscall.Rusage
+	if err := syscall.Getrusage(syscall.RUSAGE_SELF, &usage); err != nil {
+		t.Fatal(err)
+	}
+	return time.Duration(usage.Utime.Nano() + usage.Stime.Nano())
+}
+
+func TestEmptyLandDoesNotSlowTheScan(t *testing.T) {
+	timeScan := func(districts Districts) time.Duration {
+		var people int64
+		for _, population := range districts.Populations {
+			people += population
+		}
+		options := Options{PopulationLimit: people / 200, Reallocations: 999, Significance: 0.01, Seed: 1}
+		start := processorTime(t)
+		if _, err := FindClusters(districts, options, make([]int64, len(districts.Populations))); err != nil {
+			t.Fatal(err)
+		}
+		return processorTime(t) - start
+	}
+
+	full, sparse := countryWithEmptyLand(0), countryWithEmptyLand(0.65)
+	var fullTime, sparseTime time.Duration
+	for range 2 {
+		fullTime += timeScan(full)
+		sparseTime += timeScan(sparse)
+	}
+	if sparseTime > fullTime*3/2 {
+		t.Errorf("the map with empty land took %v, and the full one %v", sparseTime, fullTime)
 	}
 }
 
