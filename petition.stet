@@ -14,6 +14,7 @@ pub type Problem =
   | bad_population_limit
   | bad_significance
   | too_few_reallocations
+  | nobody_fits
 
 Problem is Shown {
   fn text(self) -> Text {
@@ -23,6 +24,7 @@ Problem is Shown {
       :bad_population_limit => "the population limit must be at least 1"
       :bad_significance => "the significance must be above 0 and at most 1"
       :too_few_reallocations => "there are too few reallocations to reach that significance"
+      :nobody_fits => "no district with people fits the population limit"
     }
   }
 }

@@ -95,6 +95,51 @@ test "a border between two empty districts still has to be listed by both" {
   expect office_scan(sample, 2_000) fails :districts(:one_way_neighbor(1, 2))
 }
 
+test "a limit that nobody fits is refused, however many signed" {
+  sample = row(each([90, 80, 10, 10], [0; 4]), [1_000; 4])
+  options = Options {
+    population_limit: each(50, 999),
+    reallocations: 999,
+    significance: 0.01,
+    seed: 1,
+  }
+
+  var numbers = [9; 4]
+  expect find_clusters(sample.districts(), options, edit numbers) fails :nobody_fits
+  expect numbers == [9; 4]
+}
+
+test "a limit that only an empty district fits is refused" {
+  expect office_scan(towns_one_apart(), 50) fails :nobody_fits
+}
+
+test "any other reason to refuse comes before a limit that nobody fits" {
+  tight = Options { ..usual, population_limit: 50 }
+  (signatures, options, problem) = each(
+    ([1, -1], tight, Problem.districts(:negative_count(1))),
+    ([1, 40], Options { ..tight, population_limit: 0 }, Problem.bad_population_limit),
+    ([1, 40], Options { ..tight, significance: 0.0 }, Problem.bad_significance),
+    ([1, 40], Options { ..tight, reallocations: 18 }, Problem.too_few_reallocations),
+  )
+
+  var numbers = [9; 2]
+  expect find_clusters(row(signatures, [100; 2]).districts(), options, edit numbers) fails problem
+  expect find_clusters(row([1], [100]).districts(), tight, edit numbers) fails :wrong_output_size
+}
+
+test "a limit that a district just fits is accepted" {
+  expect office_scan(row([90, 80, 10, 10], [1_000; 4]), 1_000).0 == [1, 2, 0, 0]
+}
+
+test "a map with no people has no clusters, and isn't refused" {
+  expect office_scan(row([0, 0], [0, 0]), 50) == ([0, 0], [])
+  expect office_scan(row([], []), 50) == ([], [])
+}
+
+test "a district over the limit is never reported, and the others are scanned" {
+  expect office_scan(row([900, 10, 10], [5_000, 1_000, 1_000]), 1_000) == ([0, 0, 0], [])
+}
+
 // Whether one can walk between any two of the group's districts without leaving it, or stepping
 // from one empty district to another.
 fn can_walk_through(districts: Districts, group: [Int]) -> Bool {

@@ -117,6 +117,18 @@ func TestARefusalSaysWhyAndFillsInNoNumbers(t *testing.T) {
 	}
 }
 
+func TestALimitThatNobodyFitsIsRefused(t *testing.T) {
+	districts := grid(4, 1, 0, 1000)
+	districts.Signatures = []int64{90, 80, 10, 10}
+	options := Options{PopulationLimit: 50, Reallocations: 999, Significance: 0.01, Seed: 1}
+	numbers := []int64{9, 9, 9, 9}
+	_, err := FindClusters(districts, options, numbers)
+	expectRefusal(t, err, "no district with people fits the population limit")
+	if !slices.Equal(numbers, []int64{9, 9, 9, 9}) {
+		t.Errorf("the numbers became %v", numbers)
+	}
+}
+
 func TestNumbersThatOverlapTheInputAreAnErrorAndNotWritten(t *testing.T) {
 	districts := grid(2, 1, 7, 10)
 	if _, err := FindClusters(districts, usual, districts.Signatures); err == nil {
