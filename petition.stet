@@ -4,6 +4,7 @@ import ./src/clusters {
   Cluster, Options, are_the_strongest, have_exact_p_values, leaves_none_out,
   misses_no_strong_district, numbers_match, scan,
 }
+import ./src/growth { growth_from }
 import ./src/region { Districts, DistrictsProblem, Region }
 import ./src/score { is_ceiling_safe }
 import ./src/smoothing { is_smoothed, neighborhood_is_the_callers, smoothed_rate }
@@ -65,6 +66,14 @@ export fn find_clusters(
   claim if fails { cluster_numbers == old cluster_numbers }
   claim if succeeds {
     every cluster in result { cluster.is_sound(Region(districts), options) }
+  }
+
+  // "No clusters" is a finding: unless the map has no people, some of them are in a candidate.
+  claim if succeeds and districts.populations.sum() > 0 {
+    any district, people in districts.populations {
+      people > 0
+        and growth_from(Region(districts), district, options.population_limit).has(district)
+    }
   }
 
   // Each cluster's figures come from its districts, and it's the strongest candidate that's left.

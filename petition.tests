@@ -140,6 +140,24 @@ test "a district over the limit is never reported, and the others are scanned" {
   expect office_scan(row([900, 10, 10], [5_000, 1_000, 1_000]), 1_000) == ([0, 0, 0], [])
 }
 
+// Whether the map has people, and the plain scan would look at none of them.
+fn is_everyone_left_out(sample: Sample, population_limit: Int) -> Bool {
+  looked_at = plain_groups(sample, population_limit).flatten()
+  sample.populations.sum() > 0 and looked_at.all(district => sample.populations[district] == 0)
+}
+
+test "a scan is refused just when it would look at none of the map's people" {
+  populations = List.filled_by(each(0..=3), _ => each(0, 2, 4))
+  sample = row(populations.map(people => people / 2), populations)
+  options = Options { ..usual, population_limit: each(1..=4) }
+  var numbers = List.filled(populations.size, -1)
+  if is_everyone_left_out(sample, options.population_limit) {
+    expect find_clusters(sample.districts(), options, edit numbers) fails :nobody_fits
+  } else {
+    expect find_clusters(sample.districts(), options, edit numbers) succeeds
+  }
+}
+
 // Whether one can walk between any two of the group's districts without leaving it, or stepping
 // from one empty district to another.
 fn can_walk_through(districts: Districts, group: [Int]) -> Bool {
