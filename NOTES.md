@@ -1,10 +1,7 @@
 # Notes
 
 ## Open questions about the spec
-The owner has ruled that this is a fault.
-- **What if a district is over the population limit by itself?** It's never in a cluster, however
-  strong, and nothing says so. If every district is, the answer is "no clusters". That call could be
-  refused, as one with too few reallocations is.
+None.
 
 ## Rules that must always hold
 1. Every reported cluster is connected, without any step from one empty district to another.
@@ -17,6 +14,7 @@ The owner has ruled that this is a fault.
    No candidate that meets this is left out, unless it overlaps a cluster that's at least as strong.
 7. The same districts, options and seed always give the same answer.
 8. Good input is never refused.
+9. On a map that has people, "no clusters" means that some district with people was looked at.
 
 ## Other rules
 - A call that is refused leaves the caller's arrays as they were.
@@ -37,3 +35,4 @@ The owner has ruled that this is a fault.
 - A reallocation that scores up to 10^-7 less than a cluster counts as just as strong, so that
   rounding can't hide a tie and make the p-value too small.
 - Options that no cluster could meet because there are too few reallocations are refused.
+- A limit that nobody fits is given as the reason for a refusal only if nothing else is wrong.

@@ -18,6 +18,9 @@ and finds connected groups of districts whose support chance would rarely produc
   never steps from one to another. Both sides still have to list such a border.
 
 ## Limits
+- **A district over the population limit is never reported,** however strong it is. The limit is a
+  number of people, and not a share. If the map has people and every district that has people is
+  over it, the scan is refused. A map with no people at all has no clusters.
 - Only one order of growth is tried from each district. On a 10 by 10 grid where each district has
   100 signatures, a row of ten with 125 is missed. So are two side by side with 132, which have
   p = 0.006 once one of them is renumbered.
@@ -88,6 +91,7 @@ up to all of them or `STET_CORES`, and about 1 KB per district on each.
 ## What's proved
 These hold for every call that returns.
 - A call is accepted just when its input is good, and one that's refused fills in nothing.
+- If a scan of a map with people is accepted, some district with people is in a candidate.
 - The order of a neighbor list, a repeat in it, and a district that lists itself make no difference.
   A call reads no clock, file or outside randomness.
 - A smoothed rate lies between the district's own rate and its local average, even after rounding.

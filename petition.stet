@@ -62,7 +62,8 @@ export fn find_clusters(
   claim succeeds
     == (districts.is_valid()
       and cluster_numbers.size == districts.populations.size
-      and are_valid(options))
+      and are_valid(options)
+      and not fits_nobody(options.population_limit, districts.populations))
   claim if fails { cluster_numbers == old cluster_numbers }
   claim if succeeds {
     every cluster in result { cluster.is_sound(Region(districts), options) }
@@ -99,6 +100,7 @@ export fn find_clusters(
 
   region = checked_region(districts, cluster_numbers.size)
   check_options(options)
+  check_somebody_fits(region, options.population_limit)
   findings = scan(region, options)
   cluster_numbers.copy_from(findings.numbers)
 
@@ -125,6 +127,17 @@ fn check_options(options: Options) fails Problem {
   if options.reallocations < 1 or 1.0 / (F64(options.reallocations) + 1.0) > options.significance {
     fail :too_few_reallocations
   }
+}
+
+// The map has people, and every district that has people is over the limit.
+spec fn fits_nobody(population_limit: Int, populations: [Int]) -> Bool {
+  populations.sum() > 0 and every people in populations { people == 0 or people > population_limit }
+}
+
+// If nobody would be looked at, "no clusters" would say nothing about the petition.
+fn check_somebody_fits(region: Region, population_limit: Int) fails Problem {
+  if region.total_population == 0 { return }
+  if not region.populations.any(people => 0 < people <= population_limit) { fail :nobody_fits }
 }
 
 fn checked_region(districts: Districts, output_size: Size) -> Region fails Problem {

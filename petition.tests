@@ -140,10 +140,19 @@ test "a district over the limit is never reported, and the others are scanned" {
   expect office_scan(row([900, 10, 10], [5_000, 1_000, 1_000]), 1_000) == ([0, 0, 0], [])
 }
 
-// Whether the map has people, and the plain scan would look at none of them.
-fn is_everyone_left_out(sample: Sample, population_limit: Int) -> Bool {
-  looked_at = plain_groups(sample, population_limit).flatten()
-  sample.populations.sum() > 0 and looked_at.all(district => sample.populations[district] == 0)
+// Expects a refusal just when the map has people, and the plain scan would look at none of them.
+fn clusters_unless_refused(
+  sample: Sample,
+  options: Options,
+  edit numbers: [Int],
+) -> List<Cluster>? {
+  looked_at = plain_groups(sample, options.population_limit).flatten()
+  if sample.populations.sum() > 0 and looked_at.all(district => sample.populations[district] == 0) {
+    expect find_clusters(sample.districts(), options, edit numbers) fails :nobody_fits
+    return none
+  }
+
+  find_clusters(sample.districts(), options, edit numbers)
 }
 
 test "a scan is refused just when it would look at none of the map's people" {
@@ -151,11 +160,7 @@ test "a scan is refused just when it would look at none of the map's people" {
   sample = row(populations.map(people => people / 2), populations)
   options = Options { ..usual, population_limit: each(1..=4) }
   var numbers = List.filled(populations.size, -1)
-  if is_everyone_left_out(sample, options.population_limit) {
-    expect find_clusters(sample.districts(), options, edit numbers) fails :nobody_fits
-  } else {
-    expect find_clusters(sample.districts(), options, edit numbers) succeeds
-  }
+  _ = clusters_unless_refused(sample, options, edit numbers)
 }
 
 // Whether one can walk between any two of the group's districts without leaving it, or stepping
@@ -183,7 +188,7 @@ test "clusters are connected, within the limit, apart and strong" (
   sample = sketch.sample()
   options = Options { population_limit: Int(limit) + 1, reallocations: 3, significance: 0.5, seed }
   var numbers = List.filled(sample.populations.size, -1)
-  clusters = find_clusters(sample.districts(), options, edit numbers)
+  clusters = clusters_unless_refused(sample, options, edit numbers) else return
   expect numbers.all(number => 0 <= number <= clusters.size)
 
   everyone = List.filled_by(numbers.size, district => district)
@@ -210,7 +215,7 @@ fn expect_plain_answer(sample: Sample, options: Options) -> Int {
   })
 
   var numbers = List.filled(sample.populations.size, -1)
-  clusters = find_clusters(sample.districts(), options, edit numbers)
+  clusters = clusters_unless_refused(sample, options, edit numbers) else return 0
   var free = plain_scores(sample, groups, sample.signatures)
   for cluster in clusters {
     // Rounding settles a tie between different counts, so the plain scan takes the cluster's.

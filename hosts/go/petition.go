@@ -77,6 +77,9 @@ func SmoothRates(districts Districts, rates []float64) error {
 // FindClusters returns the clusters that chance would rarely produce, strongest first. It fills
 // numbers, which needs an entry for each district, with 1 for the districts of the first cluster,
 // 2 for those of the second and so on, and with 0 for the rest.
+//
+// A district over the population limit is never reported. If the map has people, and every district
+// that has people is over the limit, the call is refused.
 func FindClusters(districts Districts, options Options, numbers []int64) ([]Cluster, error) {
 	call := beginCall()
 	defer call.end()
