@@ -106,6 +106,8 @@ export fn find_clusters(
 
   // The claims name the region by its input. Without these steps, their search is long.
   prove identical(region, Region(districts))
+  prove are_the_strongest(region, options, findings.clusters)
+    == are_the_strongest(Region(districts), options, findings.clusters)
   prove have_exact_p_values(region, options, findings.clusters)
     == have_exact_p_values(Region(districts), options, findings.clusters)
   prove is_ceiling_safe(region) == is_ceiling_safe(Region(districts))
