@@ -85,8 +85,9 @@ A scan's time grows with the districts, the districts that fit in the limit, and
 With 999 reallocations on four cores, 650 districts with a limit of half the population take under
 0.1 s, and 35,000 with a limit of 5% take 9 to 17 s. A petition with under 100 signatures takes up to
 twice as long. With a limit of 0.5%, a grid of 35,000 takes a second or two, whether none of its
-districts are empty or most are. A call can't be canceled. It uses a core for each 128 reallocations,
-up to all of them or `STET_CORES`, and about 1 KB per district on each.
+districts are empty or most are. Scattered empty districts do make candidates larger: with a limit of
+5%, that grid takes 13 s and not 9 s if 40% are empty. A call can't be canceled. It uses a core for
+each 128 reallocations, up to all of them or `STET_CORES`, and about 1 KB per district on each.
 
 ## What's proved
 These hold for every call that returns.
@@ -126,7 +127,7 @@ ends, or how long it takes.
 - That reallocations follow the populations, and that noise raises false alarms about as often as the
   significance says.
 - That a seed repeats its answer on any number of cores, and its reallocations in later versions.
-- That empty land doesn't slow the scan of a large grid.
+- That a large grid with 65% of its districts empty is scanned about as fast as a full one.
 - How far a rate moves toward its local average.
 - Which reason a refusal gives.
 - The Go package.
