@@ -10,14 +10,22 @@ None.
 4. Each random reallocation has exactly the real number of signatures, and is judged on the same
    candidates as the real signatures.
 5. A smoothed rate lies between the district's own rate and its local average.
-6. A reported cluster has more support than the rest of the map, and chance would rarely produce it.
-   No candidate that meets this is left out, unless it overlaps a cluster that's at least as strong.
-7. The same districts, options and seed always give the same answer.
+6. A reported cluster has more signatures than expected, by at least the least excess, and chance
+   would rarely produce it. No candidate that meets this is left out, unless it overlaps a cluster
+   that's at least as strong.
+7. The same districts, usual signatures, options and seed always give the same answer.
 8. Good input is never refused.
 9. On a map that has people, "no clusters" means that some district with people was looked at.
+10. Usual signatures take the place of people in what's expected, in scores and in reallocations, and
+    nowhere else. Usual signatures equal to the populations give just the answer that none do.
+11. With the same seed, a group's score and p-value are the same whatever the least excess.
 
 ## Other rules
-- A call that is refused leaves the caller's arrays as they were.
+- A call that is refused leaves the caller's arrays as they were. No call changes the usual signatures.
+- Smoothing doesn't look at the usual signatures, so it doesn't refuse bad ones either.
+- A map with no people may have usual signatures that are all 0.
+- The least excess is judged on whole numbers, and not on the rounded expected signatures that a
+  cluster reports.
 - A district may have more signatures than people, since a small district's population is often out
   of date. Signatures are treated as Poisson counts, so a reallocation may overfill a district too.
 - A signature in a district with no people has the whole call refused, as it has no rate.
