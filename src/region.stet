@@ -56,6 +56,25 @@ pub spec fn are_counts(numbers: [Int]) -> Bool {
   (every number in numbers { number >= 0 }) and numbers.sum() <= 1_000_000_000_000
 }
 
+// What the caller's usual signatures have to be. An empty list means that none are given.
+pub spec fn are_valid_usual(given: [Int], populations: [Int]) -> Bool {
+  given.is_empty()
+    or (given.size == populations.size
+      and (every district, number in given {
+        number == 0 or (number > 0 and populations[district] > 0)
+      })
+      and (populations.sum() == 0 or any number in given { number > 0 })
+      and counted_usual(given, populations).sum() <= 1_000_000_000_000)
+}
+
+// What each district counts as usually signing: its population if none are given, and otherwise the
+// caller's number, or 1 if that's 0 and it has people.
+pub spec fn counted_usual(given: [Int], populations: [Int]) -> [Int] {
+  if given.is_empty() { return populations }
+  range_list(0, given.size)
+    .map(at => if given[at] == 0 and (populations.get(at) else 0) > 0 { 1 } else { given[at] })
+}
+
 // The first number in a case is the district that's at fault.
 pub type DistrictsProblem =
   | sizes_differ
@@ -65,6 +84,11 @@ pub type DistrictsProblem =
   | signatures_without_people(Int)
   | unknown_neighbor(Int, Int)
   | one_way_neighbor(Int, Int)
+  | wrong_usual_size
+  | negative_usual(Int)
+  | usual_without_people(Int)
+  | usual_all_zero
+  | usual_too_large
 
 DistrictsProblem is Shown {
   fn text(self) -> Text {
@@ -80,6 +104,12 @@ DistrictsProblem is Shown {
         "district {district} lists {other} as a neighbor, but there is no such district"
       :one_way_neighbor(district, other) =>
         "district {district} lists {other} as a neighbor, but {other} doesn't list {district}"
+      :wrong_usual_size => "usual signatures must have one entry for each district, or be empty"
+      :negative_usual(district) => "district {district} has negative usual signatures"
+      :usual_without_people(district) => "district {district} has usual signatures but no people"
+      :usual_all_zero => "usual signatures can't all be 0 on a map that has people"
+      :usual_too_large => "usual signatures must add up to at most {max_total}, "
+        + "counting 1 for each district that has people and a usual of 0"
     }
   }
 }
@@ -89,13 +119,19 @@ DistrictsProblem is Shown {
 pub type Region {
   pub readonly signatures: List<Count>,
   pub readonly populations: List<Count>,
+  // How much each district usually signs, which decides its share of the expected signatures. It's
+  // the populations, if the caller gives none.
+  pub readonly usual: List<Count>,
   pub readonly neighbors: List<List<Int>>,
   pub readonly total_signatures: Count,
   pub readonly total_population: Count,
+  pub readonly total_usual: Count,
 }
   claim @signatures.size == @populations.size and @neighbors.size == @populations.size
   claim @total_signatures == @signatures.sum() and @total_population == @populations.sum()
-  claim @total_signatures == 0 or @total_population > 0
+  claim @usual.size == @populations.size and @total_usual == @usual.sum()
+  claim @total_signatures == 0 or (@total_population > 0 and @total_usual > 0)
+  claim every district, people in @populations { (people > 0) == (@usual[district] > 0) }
   claim every district, people in @populations { people > 0 or @signatures[district] == 0 }
   claim every district, others in @neighbors {
     is_rising(others)
@@ -123,9 +159,14 @@ pub spec fn is_rising(numbers: [Int]) -> Bool {
   every at in 1..numbers.size { numbers[at - 1] < numbers[at] }
 }
 
-pub fn Region.new(districts: Districts) -> Region fails DistrictsProblem {
-  claim succeeds == districts.is_valid()
+pub fn Region.new(districts: Districts, usual_signatures: [Int] = []) -> Region
+    fails DistrictsProblem {
+  claim succeeds
+    == (districts.is_valid() and are_valid_usual(usual_signatures, districts.populations))
   claim if succeeds { result.is_copy_of(districts) }
+  claim if succeeds {
+    result.usual == counted_usual(usual_signatures, districts.populations)
+  }
 
   size = districts.populations.size
   if districts.signatures.size != size { fail :sizes_differ }
@@ -140,7 +181,16 @@ pub fn Region.new(districts: Districts) -> Region fails DistrictsProblem {
   }
 
   neighbors = checked_borders(districts)
-  Region { signatures, populations, neighbors, total_signatures, total_population }
+  (usual, total_usual) = checked_usual(usual_signatures, populations)
+  Region {
+    signatures,
+    populations,
+    usual,
+    neighbors,
+    total_signatures,
+    total_population,
+    total_usual,
+  }
 }
 
 fn has_valid_starts(districts: Districts) -> Bool {
@@ -167,6 +217,35 @@ fn checked_counts(numbers: [Int]) -> (List<Count>, Count) fails DistrictsProblem
   }
 
   (counts, total)
+}
+
+// Returns what each district counts as usually signing, and the total.
+fn checked_usual(given: [Int], populations: [Count]) -> (List<Count>, Count)
+    fails DistrictsProblem {
+  proved require populations.sum() <= max_total
+  claim succeeds == are_valid_usual(given, populations)
+  claim if succeeds {
+    result.0 == counted_usual(given, populations) and result.1 == result.0.sum()
+  }
+
+  if given.is_empty() { return (populations, populations.sum()) }
+  if given.size != populations.size { fail :wrong_usual_size }
+  if given.all(number => number == 0) and populations.sum() > 0 { fail :usual_all_zero }
+
+  var usual = List<Count>(), total: Count = 0
+  for district, number in given {
+    has_people = populations[district] > 0
+    if number < 0 { fail :negative_usual(district) }
+    if number > 0 and not has_people { fail :usual_without_people(district) }
+
+    // If nothing were expected of its people, one signature there would score infinity.
+    counted = if number == 0 and has_people { 1 } else { number }
+    if counted > max_total - total { fail :usual_too_large }
+    usual.push(counted)
+    total += counted
+  }
+
+  (usual, total)
 }
 
 // Returns each district's neighbors.
@@ -233,8 +312,16 @@ fn check_both_ways(neighbors: [List<Int>]) fails DistrictsProblem {
 
 // The order of a neighbor list, a repeat in it, and a district that lists itself make no difference
 // to a region, and the other modules see nothing else of the caller's arrays.
-pub proof fn only_the_borders_matter(a: Region, first: Districts, b: Region, second: Districts) {
+pub proof fn only_the_borders_matter(
+  a: Region,
+  first: Districts,
+  b: Region,
+  second: Districts,
+  usual_signatures: [Int],
+) {
   require a.is_copy_of(first), b.is_copy_of(second)
+  require a.usual == counted_usual(usual_signatures, first.populations)
+  require b.usual == counted_usual(usual_signatures, second.populations)
   require first.signatures == second.signatures, first.populations == second.populations
   require every district in 0..first.populations.size {
     every other in 0..first.populations.size {

@@ -74,3 +74,37 @@ test "a border that only one side lists is refused" {
 test "no arrays cause a panic" (sample: Sample) {
   _ = sample.region() catch _ { return }
 }
+
+fn two_towns_with(usual: [Int]) -> Region {
+  row([9, 0, 1], [1_000, 0, 3_000]).with_usual(usual).region()
+}
+
+test "the populations stand in for usual signatures that aren't given" {
+  region = two_towns_with([])
+  expect region.usual == [1_000, 0, 3_000] and region.total_usual == 4_000
+}
+
+test "a usual of 0 counts as 1 where there are people" {
+  region = two_towns_with([0, 0, 5])
+  expect region.usual == [1, 0, 5] and region.total_usual == 6
+}
+
+test "each fault in the usual signatures has its own reason" {
+  expect two_towns_with(each<List<Int>>([5], [5, 5], [5, 0, 5, 0])) fails :wrong_usual_size
+  expect two_towns_with([5, 0, each(-1, Int.min_value())]) fails :negative_usual(2)
+  expect two_towns_with([0, -1, 0]) fails :negative_usual(1)
+  expect two_towns_with([5, 1, 5]) fails :usual_without_people(1)
+  expect two_towns_with([0, 0, 0]) fails :usual_all_zero
+}
+
+test "usual signatures are accepted up to the limit, which counts the 1s" {
+  expect two_towns_with([max_total - 1, 0, 0]).total_usual == max_total
+  expect two_towns_with([max_total, 0, 0]) fails :usual_too_large
+  expect two_towns_with([0, 0, each(max_total, Int.max_value())]) fails :usual_too_large
+}
+
+test "a map with no people may have usual signatures, but only zeros" {
+  expect row([0, 0], [0, 0]).with_usual([0, 0]).region().total_usual == 0
+  expect row([0, 0], [0, 0]).with_usual([0, 1]).region() fails :usual_without_people(1)
+  expect row([], []).with_usual([0]).region() fails :wrong_usual_size
+}

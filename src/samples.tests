@@ -8,6 +8,7 @@ pub data Sample {
   populations: List<Int>,
   neighbor_starts: List<Int>,
   neighbors: List<Int>,
+  usual: List<Int> = [],
 }
 
 pub fn Sample.districts(self) -> Districts {
@@ -19,7 +20,9 @@ pub fn Sample.districts(self) -> Districts {
   }
 }
 
-pub fn Sample.region(self) -> Region { Region(@districts()) }
+pub fn Sample.region(self) -> Region { Region(@districts(), @usual) }
+
+pub fn Sample.with_usual(self, usual: [Int]) -> Sample { Sample { ..self, usual } }
 
 // Districts with a border between each of these pairs.
 pub fn with_borders(signatures: [Int], populations: [Int], borders: [(Int, Int)]) -> Sample {
