@@ -175,10 +175,10 @@ simd fn scan_batch(region: Region, population_limit: Int, dealt: [Row], count: I
     }
 
     members = grower.grow(region, center, population_limit)
-    var signatures: Row = [0.0; lanes], population = 0
+    var signatures: Row = [0.0; lanes], usual = 0
     spec earlier = records.highest
     for at, member in members {
-      invariant population == total_of(region.populations, members[..at])
+      invariant usual == total_of(region.usual, members[..at])
       invariant every lane in 0..count {
         is_scanned(
           region,
@@ -190,17 +190,17 @@ simd fn scan_batch(region: Region, population_limit: Int, dealt: [Row], count: I
         )
       }
 
-      proof is_at_most_the_whole(region.populations, members[..at + 1])
+      proof is_at_most_the_whole(region.usual, members[..at + 1])
       prove every lane in 0..count {
         (signatures[lane] + dealt[member][lane]).to_int(0, max_total) is not none
       } by {
         adds_exactly(region, dealt, lane, members, at)
       }
 
-      population += region.populations[member]
+      usual += region.usual[member]
       spec sums = signatures
       spec highest = records.highest
-      records.add(region, edit signatures, dealt[member], population, count)
+      records.add(region, edit signatures, dealt[member], usual, count)
       prove every lane in 0..count {
         is_scanned(
           region,
@@ -220,7 +220,7 @@ simd fn scan_batch(region: Region, population_limit: Int, dealt: [Row], count: I
           earlier[lane],
           sums[lane],
           highest[lane],
-          population,
+          usual,
         )
       }
     }
@@ -241,10 +241,10 @@ inline fn Records.add(
   region: Region,
   edit signatures: Row,
   row: Row,
-  population: Count,
+  usual: Count,
   count: Int,
 ) {
-  proved require 0 <= count <= lanes and population <= region.total_population
+  proved require 0 <= count <= lanes and usual <= region.total_usual
   proved require every lane in 0..count {
     (signatures[lane] + row[lane]).to_int(0, max_total) is not none
   }
@@ -254,11 +254,11 @@ inline fn Records.add(
   }
 
   claim every lane in 0..count {
-    identical(@highest[lane], raised(region, (old @highest)[lane], signatures[lane], population))
+    identical(@highest[lane], raised(region, (old @highest)[lane], signatures[lane], usual))
   }
 
   // Hardly any candidate sets a record, and the ceiling shows that without a logarithm.
-  ceiling = Ceiling(region, population)
+  ceiling = Ceiling(region, usual)
   var contenders = 0
   for lane in 0..lanes {
     invariant contenders > 0
@@ -272,7 +272,7 @@ inline fn Records.add(
   for lane in 0..count {
     if not ceiling.may_beat(signatures[lane], @roots[lane]) { continue }
     whole = signatures[lane].to_int() else panic("a sum of counts is finite")
-    value = score(region, whole, population) else continue
+    value = score(region, whole, usual) else continue
     if value <= @highest[lane] { continue }
     @highest[lane] = value
     @roots[lane] = value.sqrt()
@@ -280,11 +280,11 @@ inline fn Records.add(
 }
 
 // What one lane's record becomes after a candidate.
-spec fn raised(region: Region, record: Score, signatures: F64, population: Count) -> Score {
-  if population > region.total_population { return record }
-  if not Ceiling(region, population).may_beat(signatures, record.sqrt()) { return record }
+spec fn raised(region: Region, record: Score, signatures: F64, usual: Count) -> Score {
+  if usual > region.total_usual { return record }
+  if not Ceiling(region, usual).may_beat(signatures, record.sqrt()) { return record }
   whole = signatures.to_int(0, max_total) else return record
-  higher(record, score(region, whole, population))
+  higher(record, score(region, whole, usual))
 }
 
 // Returns a row for each district, with `count` reallocations that start at number `first`. The

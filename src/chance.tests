@@ -37,7 +37,7 @@ fn expect_plain_scores(sample: Sample, limit: Int, reallocations: Int, seed: u64
   for number in 0..reallocations {
     var highest = 0.0, plain_highest = 0.0
     for group in plain_scores(sample, groups, reallocate(region, seed, number)) {
-      value = score(region, group.signatures, group.population) else panic("it's above average")
+      value = score(region, group.signatures, group.usual) else panic("it's above average")
       highest = max(highest, value)
       plain_highest = max(plain_highest, group.score)
     }
@@ -52,6 +52,22 @@ fn expect_plain_scores(sample: Sample, limit: Int, reallocations: Int, seed: u64
 
 test "batches give exactly the plain scores" (sketch: Sketch, limit: u16, seed: u64) {
   expect_plain_scores(sketch.sample(), limit, 5, seed)
+}
+
+test "batches give exactly the plain scores, with usual signatures" (
+  sketch: Sketch,
+  usual: List<u8>,
+  limit: u16,
+  seed: u64,
+) {
+  expect_plain_scores(sketch.sample().with_usual_from(usual), limit, 5, seed)
+}
+
+test "batches give exactly the plain scores, for the most lopsided usual signatures" {
+  usual =
+    each<List<Int>>([max_total - 3, 0, 0, 0], [1, max_total / 2, 0, max_total / 3], [0, 0, 1, 0])
+  sample = row([each(1, 3, 1_000_000, max_total), 0, 0, 0], [1, 30, 10, 50]).with_usual(usual)
+  expect_plain_scores(sample, each(45, 91), 40, 4)
 }
 
 test "batches give exactly the plain scores, however full the last one is" {

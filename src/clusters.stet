@@ -6,7 +6,7 @@ part proofs/clusters
 import parallel
 import ./chance { Chance, reallocations_as_strong, share_of_maps }
 import ./growth { Grower, growth_from, is_connected }
-import ./region { Region }
+import ./region { Count, Region }
 import ./score { Score, expected_signatures, group_score, is_above_average, is_ceiling_safe, score }
 import ./totals { has_no_repeats, is_at_most_the_whole, total_of }
 
@@ -28,7 +28,7 @@ pub data Cluster {
   districts: List<Int>,
   population: Int,
   signatures: Int,
-  // What its people would give at the whole map's rate.
+  // The petition's total, times its share of the usual signatures.
   expected_signatures: F64,
   // The log likelihood ratio.
   score: F64,
@@ -49,7 +49,7 @@ pub spec fn Cluster.is_sound(self, region: Region, options: Options) -> Bool {
     and @population == total_of(region.populations, @districts)
     and @population <= options.population_limit
     and @signatures == total_of(region.signatures, @districts)
-    and is_above_average(region, @signatures, @population)
+    and is_above_average(region, @signatures, total_of(region.usual, @districts))
     and @p_value <= options.significance
 }
 
@@ -68,11 +68,12 @@ spec fn Cluster.is_measured(self, region: Region, options: Options) -> Bool {
 
   first = @districts.first() else return false
   value = group_score(region, region.signatures, @districts) else return false
+  usual = Count.of(total_of(region.usual, @districts)) else return false
   @districts.is_prefix_of(growth_from(region, first, options.population_limit))
     and identical(@score, value)
     and identical(
       @expected_signatures,
-      F64(region.total_signatures) * F64(@population) / F64(region.total_population),
+      F64(region.total_signatures) * F64(usual) / F64(region.total_usual),
     )
     and (any as_strong in 0..=options.reallocations {
       identical(@p_value, share_of_maps(as_strong, options.reallocations))
@@ -149,7 +150,14 @@ pub spec fn numbers_match(numbers: [Int], clusters: [Cluster]) -> Bool {
 }
 
 // The first `size` districts that grow from `center`.
-data Candidate { center: Int, size: Int, population: Int, signatures: Int, score: Score }
+data Candidate {
+  center: Int,
+  size: Int,
+  population: Int,
+  usual: Int,
+  signatures: Int,
+  score: Score,
+}
 
 pub fn scan(region: Region, options: Options) -> Findings {
   proved require options.reallocations >= 0
@@ -207,7 +215,7 @@ pub fn scan(region: Region, options: Options) -> Findings {
       districts: members[..best.size],
       population: best.population,
       signatures: best.signatures,
-      expected_signatures: expected_signatures(region, best.population),
+      expected_signatures: expected_signatures(region, best.usual),
       score: best.score,
       p_value,
     }
@@ -325,9 +333,10 @@ fn best_candidate(region: Region, members: [Int], numbers: [Int]) -> Candidate? 
     }
   }
 
-  var best: Candidate? = none, population = 0, signatures = 0
+  var best: Candidate? = none, population = 0, usual = 0, signatures = 0
   for at, member in members {
     invariant population == total_of(region.populations, members[..at])
+    invariant usual == total_of(region.usual, members[..at])
     invariant signatures == total_of(region.signatures, members[..at])
     invariant every earlier in members[..at] { numbers.get(earlier) == 0 }
     invariant if best is some(so_far) {
@@ -342,12 +351,21 @@ fn best_candidate(region: Region, members: [Int], numbers: [Int]) -> Candidate? 
 
     if numbers[member] != 0 { break }
     proof is_at_most_the_whole(region.populations, members[..at + 1])
+    proof is_at_most_the_whole(region.usual, members[..at + 1])
     proof is_at_most_the_whole(region.signatures, members[..at + 1])
     population += region.populations[member]
+    usual += region.usual[member]
     signatures += region.signatures[member]
-    value = score(region, signatures, population) else continue
+    value = score(region, signatures, usual) else continue
     if best is some(so_far) and so_far.score >= value { continue }
-    best = Candidate { center: members[0], size: at + 1, population, signatures, score: value }
+    best = Candidate {
+      center: members[0],
+      size: at + 1,
+      population,
+      usual,
+      signatures,
+      score: value,
+    }
   }
 
   best
@@ -382,8 +400,9 @@ spec fn Candidate.is_prefix(self, region: Region, members: [Int]) -> Bool {
   1 <= @size <= members.size
     and @center == members[0]
     and @population == total_of(region.populations, members[..@size])
+    and @usual == total_of(region.usual, members[..@size])
     and @signatures == total_of(region.signatures, members[..@size])
-    and is_above_average(region, @signatures, @population)
+    and is_above_average(region, @signatures, @usual)
     and group_score(region, region.signatures, members[..@size]) is some(value)
     and identical(value, @score)
 }

@@ -62,12 +62,15 @@ test "an even map, an unsigned one and an empty one have no clusters" {
 
 test "about one map in ten that has only noise shows a cluster at a significance of 0.1" {
   set_time_limit(120s)
+  has_usual = each(false, true)
   var rng = random.new(3), false_alarms = 0
   for seed in 0..400 {
     populations: List<Int> = List.filled_by(9, _ => 10 + rng.below(90))
+    usual: List<Int> = if has_usual { List.filled_by(9, _ => 1 + rng.below(500)) } else { [] }
+    chances = (if has_usual { usual } else { populations }).map(each => F64(each))
     var signatures = List.filled(9, 0)
     for _ in 0..100 {
-      district = rng.weighted(populations.map(each => F64(each))) else panic("there are people")
+      district = rng.weighted(chances) else panic("there are people")
       signatures[district] += 1
     }
 
@@ -78,7 +81,8 @@ test "about one map in ten that has only noise shows a cluster at a significance
       seed: u64(seed),
     }
 
-    if scan(grid(signatures, populations, 3).region(), options).clusters.size > 0 {
+    if scan(grid(signatures, populations, 3).with_usual(usual).region(), options).clusters.size
+        > 0 {
       false_alarms += 1
     }
   }
@@ -93,7 +97,7 @@ fn plain_clusters(sample: Sample, options: Options) -> List<Cluster> {
   chance = Chance(region, options.population_limit, options.reallocations, options.seed)
   candidates = plain_groups(sample, options.population_limit)
   all = plain_scores(sample, candidates, sample.signatures).map(group => {
-    value = score(region, group.signatures, group.population) else panic("it's above average")
+    value = score(region, group.signatures, group.usual) else panic("it's above average")
     Cluster {
       districts: group.districts,
       population: group.population,
@@ -116,8 +120,13 @@ fn plain_clusters(sample: Sample, options: Options) -> List<Cluster> {
   chosen
 }
 
-test "the scan picks what a plain search does" (sketch: Sketch, limit: u16, seed: u64) {
-  sample = sketch.sample()
+test "the scan picks what a plain search does" (
+  sketch: Sketch,
+  usual: List<u8>,
+  limit: u16,
+  seed: u64,
+) {
+  sample = sketch.sample().with_usual_from(each<List<u8>>([], usual))
   options = Options {
     population_limit: limit,
     reallocations: 4,

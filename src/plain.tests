@@ -44,22 +44,32 @@ pub fn plain_groups(sample: Sample, population_limit: Int) -> List<List<Int>> {
 pub data Scored {
   districts: List<Int>,
   population: Int,
+  usual: Int,
   signatures: Int,
   expected: F64,
   score: F64,
 }
 
-// Scores each group that's above average, if the districts had these signatures.
+// How much a district usually signs. Its people stand in if that isn't given, and a district with
+// people counts as signing at least 1.
+fn plain_usual(sample: Sample, district: Int) -> Int {
+  people = sample.populations[district]
+  if sample.usual.is_empty() { people } else { max(sample.usual[district], min(people, 1)) }
+}
+
+// Scores each group that has more than expected, if the districts had these signatures.
 pub fn plain_scores(sample: Sample, groups: [List<Int>], dealt: [Int]) -> List<Scored> {
-  (total, everyone) = (dealt.sum(), sample.populations.sum())
+  usuals = List.filled_by(dealt.size, district => plain_usual(sample, district))
+  (total, all_usual) = (dealt.sum(), usuals.sum())
   groups.filter_map(districts => {
     population = districts.sum(district => sample.populations[district])
+    usual = districts.sum(district => usuals[district])
     signatures = districts.sum(district => dealt[district])
-    if i128(signatures) * i128(everyone) <= i128(total) * i128(population) { return none }
+    if i128(signatures) * i128(all_usual) <= i128(total) * i128(usual) { return none }
 
-    expected = F64(total) * F64(population) / F64(everyone)
+    expected = F64(total) * F64(usual) / F64(all_usual)
     score = log_term(signatures, expected) + log_term(total - signatures, F64(total) - expected)
-    Scored { districts, population, signatures, expected, score }
+    Scored { districts, population, usual, signatures, expected, score }
   })
 }
 

@@ -1,28 +1,29 @@
-// Deals the real signatures out again at random, as if support were the same everywhere.
+// Deals the real signatures out again at random, as if support were as usual everywhere.
 
 import random
 import ./binomial { binomial }
 import ./region { Count, Region }
 
 // Returns each district's signatures in one of a seed's reallocations. Each signature goes to a
-// district with a chance in proportion to its population.
+// district with a chance in proportion to its usual signatures.
 pub fn reallocate(region: Region, seed: u64, number: Int) -> List<Count> {
   claim result.size == region.size() and result.sum() == region.total_signatures
   claim every district, share in result { share == 0 or region.populations[district] > 0 }
 
   var rng = random.stream(seed, number), dealt = List<Count>()
-  var signatures_left = region.total_signatures, people_left = region.total_population
+  var signatures_left = region.total_signatures, usual_left = region.total_usual
 
-  for at, population in region.populations {
-    // So the last district with people has all that are left, and gets the remaining signatures.
-    invariant people_left == region.populations[at..].sum()
+  for at, usual in region.usual {
+    // So the last district with people has all the usual that's left, and gets the remaining
+    // signatures.
+    invariant usual_left == region.usual[at..].sum()
     invariant dealt.sum() + signatures_left == region.total_signatures
-    invariant signatures_left == 0 or people_left > 0
+    invariant signatures_left == 0 or usual_left > 0
 
-    share = binomial(edit rng, signatures_left, population, people_left)
+    share = binomial(edit rng, signatures_left, usual, usual_left)
     dealt.push(share)
     signatures_left -= share
-    people_left -= population
+    usual_left -= usual
   }
 
   dealt

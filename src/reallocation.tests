@@ -29,10 +29,11 @@ test "a seed's reallocations don't change from one version to the next" {
     == [60193, 3540639, 0, 598922, 1800246]
 }
 
-test "a district's share has the mean and the variance that its population gives it" {
-  region = row([200, 0, 0, 0], [10, 590, 100, 300]).region()
+test "a district's share has the mean and the variance that its people or its usual give it" {
+  (signatures, parts) = ([200, 0, 0, 0], [10, 590, 100, 300])
+  region = each(row(signatures, parts), row(signatures, [70, 2, 5, 9]).with_usual(parts)).region()
   district = each(0..4)
-  chance = F64(region.populations[district]) / 1_000.0
+  chance = F64(parts[district]) / 1_000.0
   spread = (200.0 * chance * (1.0 - chance)).sqrt()
 
   var sum = 0.0, squares = 0.0

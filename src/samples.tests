@@ -70,3 +70,14 @@ pub fn Sketch.sample(self) -> Sample {
     @borders.map(((a, b)) => (Int(a) % size, Int(b) % size)),
   )
 }
+
+// The same map, with valid usual signatures that go round the generated numbers. It has none if
+// those come to nothing.
+pub fn Sample.with_usual_from(self, numbers: [u8]) -> Sample {
+  if numbers.is_empty() { return self }
+  usual = List.filled_by(@populations.size, district => {
+    if @populations[district] == 0 { 0 } else { Int(numbers[district % numbers.size]) }
+  })
+
+  if usual.sum() == 0 { self } else { @with_usual(usual) }
+}

@@ -1,6 +1,7 @@
 // Scores a group of districts by Kulldorff's Poisson log likelihood ratio ("A spatial scan
 // statistic", 1997). It says how much better two rates, inside and outside the group, explain the
-// signatures than one rate for the whole map does.
+// signatures than one rate for the whole map does. A rate here is per usual signature, which is per
+// person if the caller gives none.
 
 import ./region { Count, Region }
 import ./totals { total_of }
@@ -9,31 +10,31 @@ import ./totals { total_of }
 // which would spoil every comparison of scores.
 pub type Score = F64 where it >= 0.0
 
-// The signatures that this many people would give at the whole map's rate.
-pub fn expected_signatures(region: Region, population: Count) -> F64 {
-  if population == 0 { return 0.0 }
-  F64(region.total_signatures) * F64(population) / F64(region.total_population)
+// A group's share of the petition's signatures, if it had the same share as of the usual ones.
+pub fn expected_signatures(region: Region, usual: Count) -> F64 {
+  if usual == 0 { return 0.0 }
+  F64(region.total_signatures) * F64(usual) / F64(region.total_usual)
 }
 
-pub spec fn is_above_average(region: Region, signatures: Int, population: Int) -> Bool {
-  signatures * region.total_population > region.total_signatures * population
+pub spec fn is_above_average(region: Region, signatures: Int, usual: Int) -> Bool {
+  signatures * region.total_usual > region.total_signatures * usual
 }
 
-// Returns none unless the group's rate is above the whole map's.
-pub fn score(region: Region, signatures: Count, population: Count) -> Score? {
-  claim (result is not none) == is_above_average(region, signatures, population)
+// Returns none unless the group has more signatures than expected.
+pub fn score(region: Region, signatures: Count, usual: Count) -> Score? {
+  claim (result is not none) == is_above_average(region, signatures, usual)
 
   // Whole numbers, so that rounding can't make a group that's exactly average look strong.
-  scaled_excess = i128(signatures) * i128(region.total_population)
-    - i128(region.total_signatures) * i128(population)
+  scaled_excess =
+    i128(signatures) * i128(region.total_usual) - i128(region.total_signatures) * i128(usual)
   if scaled_excess <= 0 { return none }
 
-  excess = F64(scaled_excess) / F64(region.total_population)
-  inside = F64(signatures) * (excess / expected_signatures(region, population)).log1p()
+  excess = F64(scaled_excess) / F64(region.total_usual)
+  inside = F64(signatures) * (excess / expected_signatures(region, usual)).log1p()
   signatures_outside = region.total_signatures - signatures
   if signatures_outside == 0 { return inside }
 
-  expected_outside = expected_signatures(region, region.total_population - population)
+  expected_outside = expected_signatures(region, region.total_usual - usual)
   outside = F64(signatures_outside) * (-excess / expected_outside).log1p()
 
   // For a group that's a hair above average the two all but cancel, and can round to below 0.
@@ -42,23 +43,19 @@ pub fn score(region: Region, signatures: Count, population: Count) -> Score? {
 
 // The score of a group of districts, if each district has the signatures in `dealt`.
 pub spec fn group_score(region: Region, dealt: [Int], group: [Int]) -> Score? {
-  score(
-    region,
-    try Count.of(total_of(dealt, group)),
-    try Count.of(total_of(region.populations, group)),
-  )
+  score(region, try Count.of(total_of(dealt, group)), try Count.of(total_of(region.usual, group)))
 }
 
-// A cheap upper bound on the scores of groups with one population.
+// A cheap upper bound on the scores of groups with the same usual signatures.
 //
 // Say that a group has x signatures more than the e that are expected, and that r are expected in
 // the rest of the map. Its score is then at most x^2 (w + 1 / r), where w is `inside_weight`, since
 // ln(1 + t) is at most t. So to score over s, it needs more than e + step * sqrt(s) signatures.
 pub type Ceiling { expected: F64, step: F64 }
 
-pub fn Ceiling.new(region: Region, population: Count) -> Ceiling {
-  expected = expected_signatures(region, population)
-  rest = expected_signatures(region, region.total_population - population)
+pub fn Ceiling.new(region: Region, usual: Count) -> Ceiling {
+  expected = expected_signatures(region, usual)
+  rest = expected_signatures(region, region.total_usual - usual)
   if expected == 0.0 or rest == 0.0 { return Ceiling { expected, step: 0.0 } }
 
   // Both are lowered by far more than any rounding here or in `score`.
@@ -88,14 +85,14 @@ pub spec fn is_ceiling_safe(region: Region) -> Bool {
   opaque
 
   every signatures in 0..=region.total_signatures {
-    every population in 0..=region.total_population {
-      every record: Score { ceiling_allows(region, signatures, population, record) }
+    every usual in 0..=region.total_usual {
+      every record: Score { ceiling_allows(region, signatures, usual, record) }
     }
   }
 }
 
 // It's ordinary code so that the tests can try the very rule that the proofs assume.
-pub fn ceiling_allows(region: Region, signatures: Count, population: Count, record: Score) -> Bool {
-  value = score(region, signatures, population) else return true
-  not (record < value) or Ceiling(region, population).may_beat(F64(signatures), record.sqrt())
+pub fn ceiling_allows(region: Region, signatures: Count, usual: Count, record: Score) -> Bool {
+  value = score(region, signatures, usual) else return true
+  not (record < value) or Ceiling(region, usual).may_beat(F64(signatures), record.sqrt())
 }

@@ -12,6 +12,16 @@ test "a worked example" {
   expect score(region, 30, 100) is some(value) and value.is_near(15.366358680379, 1e-9)
 }
 
+test "usual signatures take the place of people in a score and in its ceiling" {
+  (usual, people) = (each(1, 100, 999), each(1, 7_000))
+  (region, by_people) = (row([100], [people]).with_usual([1_000]).region(), map_with(100, 1_000))
+  expect expected_signatures(region, usual) == expected_signatures(by_people, usual)
+  expect Ceiling(region, usual) == Ceiling(by_people, usual)
+  for signatures in 0..=100 {
+    expect score(region, signatures, usual) == score(by_people, signatures, usual)
+  }
+}
+
 test "a group that's average or weak has no score" {
   region = map_with(100, 1_000)
   expect score(region, each(0, 9, 10), 100) is none

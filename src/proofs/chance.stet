@@ -27,7 +27,7 @@ proof fn scans_one_more(
   earlier: Score,
   signatures: F64,
   record: Score,
-  population: Count,
+  usual: Count,
 ) {
   spec dealt = in_lane(rows, lane)
   spec group = members[..at + 1]
@@ -36,17 +36,17 @@ proof fn scans_one_more(
   require 0 <= at < members.size, has_no_repeats(members)
   require every member in members { 0 <= member < region.size() }
   require holds(rows, lane, dealt), keeps_the_total(region, dealt)
-  require population == total_of(region.populations, group)
+  require usual == total_of(region.usual, group)
   require is_scanned(region, dealt, members[..at], earlier, signatures, record)
 
-  claim is_scanned(region, dealt, group, earlier, sum, raised(region, record, sum, population))
+  claim is_scanned(region, dealt, group, earlier, sum, raised(region, record, sum, usual))
 
-  is_at_most_the_whole(region.populations, group)
+  is_at_most_the_whole(region.usual, group)
   adds_exactly(region, rows, lane, members, at)
   if is_ceiling_safe(region) {
-    prove ceiling_allows(region, total_of(dealt, group), population, record)
+    prove ceiling_allows(region, total_of(dealt, group), usual, record)
     prove identical(
-      raised(region, record, sum, population),
+      raised(region, record, sum, usual),
       higher(record, group_score(region, dealt, group)),
     )
   }

@@ -234,6 +234,7 @@ proof fn strong_districts_are_candidates(
         center: district,
         size: 1,
         population: people,
+        usual: region.usual[district],
         signatures: region.signatures[district],
         score: value,
       }.is_left(region, options.population_limit, clusters)
