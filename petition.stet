@@ -5,7 +5,7 @@ import ./src/clusters {
   misses_no_strong_district, numbers_match, scan,
 }
 import ./src/growth { growth_from }
-import ./src/region { Districts, DistrictsProblem, Region }
+import ./src/region { Districts, DistrictsProblem, Region, are_valid_usual }
 import ./src/score { is_ceiling_safe }
 import ./src/smoothing { is_smoothed, neighborhood_is_the_callers, smoothed_rate }
 
@@ -42,7 +42,7 @@ export fn smooth_rates(districts: Districts, edit rates: [F64]) fails Problem us
     every district, rate in rates { is_smoothed(rate, districts, district) }
   }
 
-  region = checked_region(districts, rates.size)
+  region = checked_region(districts, [], rates.size)
   for district in 0..rates.size {
     invariant every done in 0..district { is_smoothed(rates[done], districts, done) }
 
@@ -54,37 +54,47 @@ export fn smooth_rates(districts: Districts, edit rates: [F64]) fails Problem us
 
 // Returns the clusters, strongest first. Fills `cluster_numbers` with 1 for the districts of the
 // first, 2 for those of the second and so on, and with 0 for the rest.
+//
+// `usual_signatures` says how much each district usually signs, and takes the place of people in
+// what's expected. An empty list means that none are given.
 export fn find_clusters(
   districts: Districts,
   options: Options,
   edit cluster_numbers: [Int],
+  usual_signatures: [Int] = [],
 ) -> List<Cluster> fails Problem uses nothing {
   claim succeeds
     == (districts.is_valid()
+      and are_valid_usual(usual_signatures, districts.populations)
       and cluster_numbers.size == districts.populations.size
       and are_valid(options)
       and not fits_nobody(options.population_limit, districts.populations))
   claim if fails { cluster_numbers == old cluster_numbers }
   claim if succeeds {
-    every cluster in result { cluster.is_sound(Region(districts), options) }
+    every cluster in result {
+      cluster.is_sound(Region(districts, usual_signatures), options)
+    }
   }
 
   // "No clusters" is a finding: unless the map has no people, some of them are in a candidate.
   claim if succeeds and districts.populations.sum() > 0 {
     any district, people in districts.populations {
       people > 0
-        and growth_from(Region(districts), district, options.population_limit).has(district)
+        and growth_from(Region(districts, usual_signatures), district, options.population_limit)
+          .has(district)
     }
   }
 
   // Each cluster's figures come from its districts, and it's the strongest candidate that's left.
-  claim if succeeds { are_the_strongest(Region(districts), options, result) }
+  claim if succeeds {
+    are_the_strongest(Region(districts, usual_signatures), options, result)
+  }
 
   // The p-values count the reallocations, and the clusters go on until chance explains the rest.
-  claim if succeeds and is_ceiling_safe(Region(districts)) {
-    have_exact_p_values(Region(districts), options, result)
-      and leaves_none_out(Region(districts), options, result)
-      and misses_no_strong_district(Region(districts), options, cluster_numbers)
+  claim if succeeds and is_ceiling_safe(Region(districts, usual_signatures)) {
+    have_exact_p_values(Region(districts, usual_signatures), options, result)
+      and leaves_none_out(Region(districts, usual_signatures), options, result)
+      and misses_no_strong_district(Region(districts, usual_signatures), options, cluster_numbers)
   }
 
   claim if succeeds { numbers_match(cluster_numbers, result) }
@@ -98,19 +108,19 @@ export fn find_clusters(
     }
   }
 
-  region = checked_region(districts, cluster_numbers.size)
+  region = checked_region(districts, usual_signatures, cluster_numbers.size)
   check_options(options)
   check_somebody_fits(region, options.population_limit)
   findings = scan(region, options)
   cluster_numbers.copy_from(findings.numbers)
 
   // The claims name the region by its input. Without these steps, their search is long.
-  prove identical(region, Region(districts))
+  prove identical(region, Region(districts, usual_signatures))
   prove are_the_strongest(region, options, findings.clusters)
-    == are_the_strongest(Region(districts), options, findings.clusters)
+    == are_the_strongest(Region(districts, usual_signatures), options, findings.clusters)
   prove have_exact_p_values(region, options, findings.clusters)
-    == have_exact_p_values(Region(districts), options, findings.clusters)
-  prove is_ceiling_safe(region) == is_ceiling_safe(Region(districts))
+    == have_exact_p_values(Region(districts, usual_signatures), options, findings.clusters)
+  prove is_ceiling_safe(region) == is_ceiling_safe(Region(districts, usual_signatures))
   findings.clusters
 }
 
@@ -142,8 +152,9 @@ fn check_somebody_fits(region: Region, population_limit: Int) fails Problem {
   if not region.populations.any(people => 0 < people <= population_limit) { fail :nobody_fits }
 }
 
-fn checked_region(districts: Districts, output_size: Size) -> Region fails Problem {
-  region = Region(districts) catch problem { fail :districts(problem) }
+fn checked_region(districts: Districts, usual_signatures: [Int], output_size: Size) -> Region
+    fails Problem {
+  region = Region(districts, usual_signatures) catch problem { fail :districts(problem) }
   if output_size != region.size() { fail :wrong_output_size }
   region
 }

@@ -53,7 +53,7 @@ test "a refused call leaves the cluster numbers as they were" {
 fn office_scan(sample: Sample, population_limit: Int) -> (List<Int>, List<Cluster>) {
   options = Options { population_limit, reallocations: 999, significance: 0.01, seed: 1 }
   var numbers = List.filled(sample.populations.size, -1)
-  clusters = find_clusters(sample.districts(), options, edit numbers)
+  clusters = find_clusters(sample.districts(), options, edit numbers, sample.usual)
   (numbers, clusters)
 }
 
@@ -125,6 +125,7 @@ test "any other reason to refuse comes before a limit that nobody fits" {
   var numbers = [9; 2]
   expect find_clusters(row(signatures, [100; 2]).districts(), options, edit numbers) fails problem
   expect find_clusters(row([1], [100]).districts(), tight, edit numbers) fails :wrong_output_size
+  expect office_scan(row([1], [100]).with_usual([0]), 50) fails :districts(:usual_all_zero)
 }
 
 test "a limit that a district just fits is accepted" {
@@ -140,6 +141,71 @@ test "a district over the limit is never reported, and the others are scanned" {
   expect office_scan(row([900, 10, 10], [5_000, 1_000, 1_000]), 1_000) == ([0, 0, 0], [])
 }
 
+test "a city that signs everything isn't a cluster, and a village that seldom signs can be" {
+  sample = row([200, 200, 60, 20], [1_000; 4])
+  (by_people, city) = office_scan(each(sample, sample.with_usual([1_000; 4])), 2_000)
+  expect by_people == [1, 1, 0, 0] and scores(city) == ["116.44"]
+
+  (by_usual, village) = office_scan(sample.with_usual([1_000, 1_000, 100, 100]), 2_000)
+  expect by_usual == [0, 0, 1, 0] and scores(village) == ["24.15"]
+  expect (village[0].population, village[0].signatures) == (1_000, 60)
+  expect village[0].expected_signatures.to_fixed(2) == "21.82"
+
+  expect office_scan(sample.with_usual([2_000, 2_000, 600, 200]), 2_000) == ([0; 4], [])
+}
+
+test "the limit goes by people, whatever the usual signatures" {
+  sample = row([50, 40, 100, 100], [1_000; 4]).with_usual([10, 10, 5_000, 5_000])
+  (apart, two) = office_scan(sample, 1_000)
+  expect apart == [1, 2, 0, 0] and scores(two) == ["212.42", "160.29"]
+
+  (together, one) = office_scan(sample, 2_000)
+  expect together == [1, 1, 0, 0] and scores(one) == ["380.28"]
+  expect office_scan(sample, 999) fails :nobody_fits
+}
+
+test "a district with people and a usual of 0 counts as having 1" {
+  options = Options { population_limit: 1_000, reallocations: 99_999, significance: 1.0, seed: 1 }
+  var numbers = [9; 2]
+  clusters = find_clusters(row([2, 2], [1_000; 2]).districts(), options, edit numbers, [0, 3])
+  expect numbers == [1, 0] and clusters.size == 1
+  expect clusters[0].expected_signatures == 1.0 and clusters[0].score.to_fixed(3) == "0.575"
+  expect clusters[0].p_value.is_near(0.578, 0.01)
+}
+
+test "districts with people and a usual of 0 aren't empty land" {
+  sample = row([90, 0, 0, 80, 10], [1_000, 5, 5, 1_000, 1_000]).with_usual([100, 0, 0, 100, 900])
+  expect office_scan(sample, 2_010).0 == [1, 1, 1, 1, 0]
+}
+
+fn towns_beside_a_park() -> Sample { row([9, 0, 1], [1_000, 0, 1_000]) }
+
+test "usual signatures are accepted up to their limit" {
+  expect office_scan(towns_beside_a_park().with_usual([5, 0, 5]), 1_000).0 == [0, 0, 0]
+  expect office_scan(towns_beside_a_park().with_usual([999_999_999_999, 0, 0]), 1_000).0
+    == [0, 0, 1]
+}
+
+test "bad usual signatures are refused, and leave the cluster numbers as they were" {
+  (given, problem) = each<(List<Int>, DistrictsProblem)>(
+    ([5, 5], :wrong_usual_size),
+    ([-1, 0, 5], :negative_usual(0)),
+    ([5, 1, 5], :usual_without_people(1)),
+    ([0, 0, 0], :usual_all_zero),
+    ([1_000_000_000_000, 0, 0], :usual_too_large),
+  )
+
+  options = Options { population_limit: 1_000, reallocations: 999, significance: 0.01, seed: 1 }
+  var numbers = [9; 3]
+  expect find_clusters(
+    towns_beside_a_park().districts(),
+    options,
+    edit numbers,
+    given,
+  ) fails Problem.districts(problem)
+  expect numbers == [9; 3]
+}
+
 // Expects a refusal just when the map has people, and the plain scan would look at none of them.
 fn clusters_unless_refused(
   sample: Sample,
@@ -148,11 +214,11 @@ fn clusters_unless_refused(
 ) -> List<Cluster>? {
   looked_at = plain_groups(sample, options.population_limit).flatten()
   if sample.populations.sum() > 0 and looked_at.all(district => sample.populations[district] == 0) {
-    expect find_clusters(sample.districts(), options, edit numbers) fails :nobody_fits
+    expect find_clusters(sample.districts(), options, edit numbers, sample.usual) fails :nobody_fits
     return none
   }
 
-  find_clusters(sample.districts(), options, edit numbers)
+  find_clusters(sample.districts(), options, edit numbers, sample.usual)
 }
 
 test "a scan is refused just when it would look at none of the map's people" {
@@ -220,12 +286,13 @@ fn expect_plain_answer(sample: Sample, options: Options) -> Int {
   for cluster in clusters {
     // Rounding settles a tie between different counts, so the plain scan takes the cluster's.
     tied = free.filter(
-      group => (group.population, group.signatures) == (cluster.population, cluster.signatures)
+      group => (group.expected, group.signatures)
+        == (cluster.expected_signatures, cluster.signatures)
     )
     plain = tied.min_by(group => group.districts.size) else panic("no free group has its counts")
     expect free.all(group => group.score <= plain.score + 1e-9)
     expect cluster.districts == plain.districts
-    expect cluster.expected_signatures == plain.expected
+    expect cluster.population == plain.population
     expect cluster.score.is_near(plain.score, 1e-9)
     expect cluster.p_value == plain_p_value(highest, plain.score)
     expect cluster.p_value <= options.significance
@@ -244,6 +311,30 @@ test "the answer is a plain scan's, on maps of any shape" (sketch: Sketch, limit
   significance = each(0.2, 1.0)
   options = Options { population_limit: Int(limit) + 1, reallocations: 4, significance, seed }
   _ = expect_plain_answer(sketch.sample(), options)
+}
+
+test "the answer is a plain scan's, with usual signatures" (
+  sketch: Sketch,
+  given: List<u8>,
+  limit: u16,
+  seed: u64,
+) {
+  significance = each(0.2, 1.0)
+  options = Options { population_limit: Int(limit) + 1, reallocations: 4, significance, seed }
+  _ = expect_plain_answer(sketch.sample().with_usual_from(given), options)
+}
+
+test "usual signatures equal to the populations give just the answer that none do" (
+  sketch: Sketch,
+  limit: u16,
+  seed: u64,
+) {
+  sample = sketch.sample()
+  options = Options { population_limit: Int(limit) + 1, reallocations: 9, significance: 1.0, seed }
+  var without = List.filled(sample.populations.size, -1), given = copy without
+  expect clusters_unless_refused(sample, options, edit without)
+    == clusters_unless_refused(sample.with_usual(sample.populations), options, edit given)
+  expect without == given
 }
 
 test "the answer is a plain scan's, on small maps that are full of ties" (seed: u64) {

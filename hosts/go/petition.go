@@ -28,6 +28,13 @@ type Districts struct {
 	Populations    []int64
 	NeighborStarts []int64
 	Neighbors      []int64
+
+	// UsualSignatures may say how much each district usually signs, such as its total on all of last
+	// year's petitions. FindClusters then goes by these, and not by people, in working out what's
+	// expected. They're taken as exact, so they should come from far more signatures than the
+	// petition has. A district with people and a usual of 0 counts as having 1. SmoothRates doesn't
+	// look at them.
+	UsualSignatures []int64
 }
 
 // Options say which clusters to look for, and how to test them.
@@ -38,12 +45,12 @@ type Options struct {
 	Seed            uint64  // The same seed gives the same reallocations.
 }
 
-// A Cluster is a connected group of districts whose rate is above the whole map's.
+// A Cluster is a connected group of districts with more signatures than expected.
 type Cluster struct {
 	Districts          []int64 // Each but the first borders an earlier one.
 	Population         int64
 	Signatures         int64
-	ExpectedSignatures float64 // What its people would give at the whole map's rate.
+	ExpectedSignatures float64 // The petition's total, times its share of the usual signatures or people.
 	Score              float64 // The log likelihood ratio.
 	PValue             float64 // How often chance gives a cluster this strong anywhere on the map.
 }
@@ -94,8 +101,10 @@ func FindClusters(districts Districts, options Options, numbers []int64) ([]Clus
 		data: (*C.int64_t)(unsafe.SliceData(numbers)),
 		size: C.size_t(len(numbers)),
 	}
+	usualSignatures := call.lendNumbers(districts.UsualSignatures)
 	var result C.petition_ClusterListOrProblem
-	status := C.petition_try_find_clusters(call.heap, call.lend(districts), &settings, output, &result)
+	status := C.petition_try_find_clusters(
+		call.heap, call.lend(districts), &settings, output, usualSignatures, &result)
 	if status != C.petition_RETURNED {
 		return nil, call.stopped()
 	}

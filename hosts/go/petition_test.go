@@ -158,6 +158,68 @@ func TestEachOptionReachesTheScan(t *testing.T) {
 	expectRefusal(t, err, "there are too few reallocations to reach that significance")
 }
 
+func TestUsualSignaturesReachTheScanAndAreNotChanged(t *testing.T) {
+	districts := grid(2, 1, 2, 1000)
+	districts.UsualSignatures = []int64{0, 3}
+	options := Options{PopulationLimit: 1000, Reallocations: 99_999, Significance: 1, Seed: 1}
+	numbers := make([]int64, 2)
+	clusters, err := FindClusters(districts, options, numbers)
+	if err != nil {
+		t.Fatal(err)
+	}
+	if !slices.Equal(numbers, []int64{1, 0}) || clusters[0].ExpectedSignatures != 1 {
+		t.Errorf("got %v, numbered %v", clusters, numbers)
+	}
+
+	if _, err := FindClusters(districts, options, districts.UsualSignatures); err == nil {
+		t.Error("the usual signatures were accepted as the array to fill")
+	}
+	if !slices.Equal(districts.UsualSignatures, []int64{0, 3}) {
+		t.Errorf("the usual signatures became %v", districts.UsualSignatures)
+	}
+}
+
+func townsBesideAPark() Districts {
+	districts := grid(3, 1, 0, 0)
+	districts.Signatures = []int64{9, 0, 1}
+	districts.Populations = []int64{1000, 0, 1000}
+	return districts
+}
+
+func TestBadUsualSignaturesAreRefusedWithTheirOwnReasons(t *testing.T) {
+	for reason, given := range map[string][]int64{
+		"usual signatures must have one entry for each district, or be empty": {5, 5},
+		"district 0 has negative usual signatures":                            {-1, 0, 5},
+		"district 1 has usual signatures but no people":                       {5, 1, 5},
+		"usual signatures can't all be 0 on a map that has people":            {0, 0, 0},
+		"usual signatures must add up to at most 1000000000000, " +
+			"counting 1 for each district that has people and a usual of 0": {1e12, 0, 0},
+	} {
+		districts := townsBesideAPark()
+		districts.UsualSignatures = given
+		numbers := []int64{9, 9, 9}
+		_, err := FindClusters(districts, usual, numbers)
+		expectRefusal(t, err, reason)
+		if !slices.Equal(numbers, []int64{9, 9, 9}) {
+			t.Errorf("the numbers became %v", numbers)
+		}
+	}
+}
+
+func TestSmoothingDoesNotLookAtUsualSignatures(t *testing.T) {
+	districts := noisyGrid(3, 1, 0)
+	want, rates := make([]float64, 3), make([]float64, 3)
+	if err := SmoothRates(districts, want); err != nil {
+		t.Fatal(err)
+	}
+	for _, given := range [][]int64{{1, 500, 9}, {-1}} {
+		districts.UsualSignatures = given
+		if err := SmoothRates(districts, rates); err != nil || !slices.Equal(rates, want) {
+			t.Errorf("with %v, got %v, %v, want %v", given, rates, err, want)
+		}
+	}
+}
+
 func TestACallThatStopsIsAnErrorAndNotACrash(t *testing.T) {
 	options := usual
 	options.Reallocations = math.MaxInt // No machine has the memory.
