@@ -6,7 +6,7 @@ import ./src/clusters {
 }
 import ./src/growth { growth_from }
 import ./src/region { Districts, DistrictsProblem, Region, are_valid_usual }
-import ./src/score { is_ceiling_safe }
+import ./src/score { is_ceiling_safe, max_least_excess }
 import ./src/smoothing { is_smoothed, neighborhood_is_the_callers, smoothed_rate }
 
 pub type Problem =
@@ -15,6 +15,7 @@ pub type Problem =
   | bad_population_limit
   | bad_significance
   | too_few_reallocations
+  | bad_least_excess
   | nobody_fits
 
 Problem is Shown {
@@ -25,6 +26,7 @@ Problem is Shown {
       :bad_population_limit => "the population limit must be at least 1"
       :bad_significance => "the significance must be above 0 and at most 1"
       :too_few_reallocations => "there are too few reallocations to reach that significance"
+      :bad_least_excess => "the least excess must be from 0 to {max_least_excess} percent"
       :nobody_fits => "no district with people fits the population limit"
     }
   }
@@ -124,11 +126,12 @@ export fn find_clusters(
   findings.clusters
 }
 
-// A cluster could be reported: one person fits, and the smallest p-value is significant.
+// One person fits, the smallest p-value is significant, and the least excess is in range.
 spec fn are_valid(options: Options) -> Bool {
   options.population_limit >= 1
     and options.reallocations >= 1
     and 1.0 / (F64(options.reallocations) + 1.0) <= options.significance <= 1.0
+    and 0 <= options.least_excess <= 1_000_000
 }
 
 fn check_options(options: Options) fails Problem {
@@ -139,6 +142,8 @@ fn check_options(options: Options) fails Problem {
   if options.reallocations < 1 or 1.0 / (F64(options.reallocations) + 1.0) > options.significance {
     fail :too_few_reallocations
   }
+
+  if not (0 <= options.least_excess <= max_least_excess) { fail :bad_least_excess }
 }
 
 // The map has people, and every district that has people is over the limit.

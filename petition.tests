@@ -1,5 +1,5 @@
 import random
-import ./src/plain { plain_groups, plain_scores }
+import ./src/plain { has_plain_excess, plain_groups, plain_scores }
 import ./src/reallocation { reallocate }
 import ./src/samples { Sample, Sketch, grid, row }
 
@@ -41,6 +41,8 @@ test "a refused call leaves the cluster numbers as they were" {
     (Options { ..usual, reallocations: 18 }, Problem.too_few_reallocations),
     (Options { ..usual, reallocations: -5 }, Problem.too_few_reallocations),
     (Options { ..usual, reallocations: 0, significance: 1.0 }, Problem.too_few_reallocations),
+    (Options { ..usual, least_excess: Int.min_value() }, Problem.bad_least_excess),
+    (Options { ..usual, least_excess: Int.max_value() }, Problem.bad_least_excess),
   )
 
   var numbers = [9; 2]
@@ -50,8 +52,19 @@ test "a refused call leaves the cluster numbers as they were" {
 }
 
 // Scans as the petitions office does, and returns the cluster numbers and the clusters.
-fn office_scan(sample: Sample, population_limit: Int) -> (List<Int>, List<Cluster>) {
-  options = Options { population_limit, reallocations: 999, significance: 0.01, seed: 1 }
+fn office_scan(
+  sample: Sample,
+  population_limit: Int,
+  least_excess: Int = 0,
+) -> (List<Int>, List<Cluster>) {
+  options = Options {
+    population_limit,
+    reallocations: 999,
+    significance: 0.01,
+    seed: 1,
+    least_excess,
+  }
+
   var numbers = List.filled(sample.populations.size, -1)
   clusters = find_clusters(sample.districts(), options, edit numbers, sample.usual)
   (numbers, clusters)
@@ -120,6 +133,7 @@ test "any other reason to refuse comes before a limit that nobody fits" {
     ([1, 40], Options { ..tight, population_limit: 0 }, Problem.bad_population_limit),
     ([1, 40], Options { ..tight, significance: 0.0 }, Problem.bad_significance),
     ([1, 40], Options { ..tight, reallocations: 18 }, Problem.too_few_reallocations),
+    ([1, 40], Options { ..tight, least_excess: -1 }, Problem.bad_least_excess),
   )
 
   var numbers = [9; 2]
@@ -171,6 +185,12 @@ test "a district with people and a usual of 0 counts as having 1" {
   expect numbers == [1, 0] and clusters.size == 1
   expect clusters[0].expected_signatures == 1.0 and clusters[0].score.to_fixed(3) == "0.575"
   expect clusters[0].p_value.is_near(0.578, 0.01)
+
+  // So it has exactly twice what's expected.
+  doubled = Options { ..options, least_excess: 100 }
+  expect find_clusters(row([2, 2], [1_000; 2]).districts(), doubled, edit numbers, [0, 3])
+    == clusters
+  expect numbers == [1, 0]
 }
 
 test "districts with people and a usual of 0 aren't empty land" {
@@ -204,6 +224,75 @@ test "bad usual signatures are refused, and leave the cluster numbers as they we
     given,
   ) fails Problem.districts(problem)
   expect numbers == [9; 3]
+}
+
+test "the sharp core of a broad, mild area is reported in its place" {
+  sample = row([400, 260, 260, 260, 105, 105, 105, 105], [1_000; 8])
+  (least_excess, size, score) = each((0, 4, "187.99"), (50, 3, "131.00"), (100, 1, "92.28"))
+  (numbers, clusters) = office_scan(sample, 4_000, least_excess)
+  expect numbers == List.filled_by(8, district => Int(district < size))
+  expect scores(clusters) == [score]
+  expect office_scan(sample, 4_000, least_excess: 101) == ([0; 8], [])
+}
+
+test "growth goes on past a candidate that falls short, and that one hides no other" {
+  sample = row([400, 200, 390, 70, 70, 70], [1_000; 6])
+  (together, one) = office_scan(sample, 3_000, least_excess: 60)
+  expect together == [1, 1, 1, 0, 0, 0] and scores(one) == ["275.30"]
+
+  (apart, two) = office_scan(sample, 3_000, least_excess: 75)
+  expect apart == [1, 0, 2, 0, 0, 0] and scores(two) == ["98.74", "89.77"]
+}
+
+test "exactly the least excess is enough, and a signature less isn't" {
+  sample = row([3_300, 2_700], [1_000; 2])
+  (numbers, clusters) = office_scan(sample, 1_000, least_excess: 10)
+  expect numbers == [1, 0] and scores(clusters) == ["30.05"]
+  expect office_scan(sample, 1_000, least_excess: 11) == ([0, 0], [])
+  expect office_scan(row([3_299, 2_701], [1_000; 2]), 1_000, least_excess: 10) == ([0, 0], [])
+}
+
+test "the least excess is over what the usual signatures expect" {
+  sample = row([300, 300, 80, 20, 100, 100], [1_000; 6]).with_usual([200, 200, 20, 80, 250, 250])
+  expect office_scan(sample, 3_000).0 == [1, 1, 1, 0, 0, 0]
+
+  (wide, pair) = office_scan(sample, 3_000, least_excess: 90)
+  expect wide == [0, 1, 1, 0, 0, 0] and pair[0].expected_signatures == 198.0
+
+  (narrow, core) = office_scan(sample, 3_000, least_excess: 100)
+  expect narrow == [0, 0, 1, 0, 0, 0] and core[0].expected_signatures == 18.0
+}
+
+test "a least excess is accepted from 0 to 1,000,000" {
+  expect office_scan(towns_beside_a_park(), 1_000, least_excess: 1_000_000) == ([0; 3], [])
+
+  options = Options {
+    population_limit: 1_000,
+    reallocations: 999,
+    significance: 0.01,
+    seed: 1,
+    least_excess: each(-1, 1_000_001),
+  }
+
+  var numbers = [9; 3]
+  expect find_clusters(
+    towns_beside_a_park().districts(),
+    options,
+    edit numbers,
+  ) fails :bad_least_excess
+  expect numbers == [9; 3]
+}
+
+test "asking for more doesn't make a group look less like chance" {
+  // Chance often gives a large district a higher score than the hamlet's, but never its excess.
+  sample = row([3, 333, 332, 332], [1, 333, 333, 333])
+  options = Options { population_limit: 333, reallocations: 999, significance: 1.0, seed: 1 }
+  var numbers = [9; 4]
+  hamlet = find_clusters(sample.districts(), options, edit numbers)[0]
+  expect hamlet.districts == [0] and hamlet.p_value > 0.15
+
+  choosy = Options { ..options, least_excess: each(50, 200) }
+  expect find_clusters(sample.districts(), choosy, edit numbers) == [hamlet]
 }
 
 // Expects a refusal just when the map has people, and the plain scan would look at none of them.
@@ -283,6 +372,7 @@ fn expect_plain_answer(sample: Sample, options: Options) -> Int {
   var numbers = List.filled(sample.populations.size, -1)
   clusters = clusters_unless_refused(sample, options, edit numbers) else return 0
   var free = plain_scores(sample, groups, sample.signatures)
+  free.retain(group => has_plain_excess(sample, group, options.least_excess))
   for cluster in clusters {
     // Rounding settles a tie between different counts, so the plain scan takes the cluster's.
     tied = free.filter(
@@ -313,15 +403,24 @@ test "the answer is a plain scan's, on maps of any shape" (sketch: Sketch, limit
   _ = expect_plain_answer(sketch.sample(), options)
 }
 
-test "the answer is a plain scan's, with usual signatures" (
+test "the answer is a plain scan's, with usual signatures, a least excess or both" (
   sketch: Sketch,
   given: List<u8>,
+  percent: u8,
   limit: u16,
   seed: u64,
 ) {
   significance = each(0.2, 1.0)
-  options = Options { population_limit: Int(limit) + 1, reallocations: 4, significance, seed }
-  _ = expect_plain_answer(sketch.sample().with_usual_from(given), options)
+  (numbers, least_excess) = each<(List<u8>, Int)>((given, 0), ([], percent), (given, percent))
+  options = Options {
+    population_limit: Int(limit) + 1,
+    reallocations: 4,
+    significance,
+    seed,
+    least_excess,
+  }
+
+  _ = expect_plain_answer(sketch.sample().with_usual_from(numbers), options)
 }
 
 test "usual signatures equal to the populations give just the answer that none do" (
@@ -347,9 +446,11 @@ test "the answer is a plain scan's, on small maps that are full of ties" (seed: 
     reallocations: 9,
     significance: each(0.5, 1.0),
     seed,
+    least_excess: each(0, 50, 100),
   }
 
-  _ = expect_plain_answer(grid(signatures, populations, 3), options)
+  given = List.filled_by(each(0, 9), _ => u8(rng.below(4)))
+  _ = expect_plain_answer(grid(signatures, populations, 3).with_usual_from(given), options)
 }
 
 test "the answer is a plain scan's, on maps that are about half empty" (seed: u64) {

@@ -1,5 +1,5 @@
 // Picks the strongest candidate, then the strongest that shares no district with it, and so on for
-// as long as chance would rarely produce them.
+// as long as chance would rarely produce them. Those short of the least excess are passed over.
 
 part proofs/clusters
 
@@ -7,7 +7,10 @@ import parallel
 import ./chance { Chance, reallocations_as_strong, share_of_maps }
 import ./growth { Grower, growth_from, is_connected }
 import ./region { Count, Region }
-import ./score { Score, expected_signatures, group_score, is_above_average, is_ceiling_safe, score }
+import ./score {
+  Score, expected_signatures, group_score, has_excess, is_above_average, is_ceiling_safe, is_enough,
+  max_least_excess, score,
+}
 import ./totals { has_no_repeats, is_at_most_the_whole, total_of }
 
 // The centers that one core takes at a time, which share a Grower.
@@ -21,6 +24,8 @@ pub data Options {
   // The largest p-value that's reported.
   significance: F64,
   seed: u64,
+  // How many percent more signatures than expected a cluster needs.
+  least_excess: Int = 0,
 }
 
 pub data Cluster {
@@ -50,6 +55,7 @@ pub spec fn Cluster.is_sound(self, region: Region, options: Options) -> Bool {
     and @population <= options.population_limit
     and @signatures == total_of(region.signatures, @districts)
     and is_above_average(region, @signatures, total_of(region.usual, @districts))
+    and has_excess(region, @signatures, total_of(region.usual, @districts), options.least_excess)
     and @p_value <= options.significance
 }
 
@@ -57,8 +63,7 @@ pub spec fn are_the_strongest(region: Region, options: Options, clusters: [Clust
   opaque
 
   every at, cluster in clusters {
-    cluster.is_measured(region, options)
-      and cluster.is_strongest(region, options.population_limit, clusters[..at])
+    cluster.is_measured(region, options) and cluster.is_strongest(region, options, clusters[..at])
   }
 }
 
@@ -98,40 +103,42 @@ pub spec fn p_value_of(region: Region, options: Options, real_score: Score) -> F
   share_of_maps(as_strong, options.reallocations)
 }
 
-// No candidate that's apart from the earlier clusters outranks it.
-spec fn Cluster.is_strongest(
-  self,
-  region: Region,
-  population_limit: Int,
-  earlier: [Cluster],
-) -> Bool {
+// No candidate that has the least excess, and is apart from the earlier clusters, outranks it.
+spec fn Cluster.is_strongest(self, region: Region, options: Options, earlier: [Cluster]) -> Bool {
   opaque
 
   center = @districts.first() else return false
   every other: Candidate {
-    if other.is_left(region, population_limit, earlier) {
+    if other.is_left(region, options, earlier) {
       not other.outranks(@score, @districts.size, center)
     }
   }
 }
 
-// Chance explains every candidate that's apart from the clusters.
+// Chance explains every candidate that has the least excess and is apart from the clusters.
 pub spec fn leaves_none_out(region: Region, options: Options, clusters: [Cluster]) -> Bool {
   opaque
 
   every other: Candidate {
-    if other.is_left(region, options.population_limit, clusters) {
+    if other.is_left(region, options, clusters) {
       not (p_value_of(region, options, other.score) <= options.significance)
     }
   }
 }
 
-// A district that fits the limit, and that chance wouldn't explain even by itself, is in a cluster.
+// A district that fits the limit, has the least excess, and that chance wouldn't explain even by
+// itself, is in a cluster.
 pub spec fn misses_no_strong_district(region: Region, options: Options, numbers: [Int]) -> Bool {
   opaque
 
   every district, people in region.populations {
     if people <= options.population_limit
+        and has_excess(
+          region,
+          region.signatures[district],
+          region.usual[district],
+          options.least_excess,
+        )
         and group_score(region, region.signatures, [district]) is some(value)
         and p_value_of(region, options, value) <= options.significance {
       numbers.get(district) is some(number) and number > 0
@@ -160,7 +167,7 @@ data Candidate {
 }
 
 pub fn scan(region: Region, options: Options) -> Findings {
-  proved require options.reallocations >= 0
+  proved require options.reallocations >= 0 and 0 <= options.least_excess <= max_least_excess
   claim every cluster in result.clusters { cluster.is_sound(region, options) }
   claim are_the_strongest(region, options, result.clusters)
   claim if is_ceiling_safe(region) {
@@ -172,22 +179,25 @@ pub fn scan(region: Region, options: Options) -> Findings {
   claim result.numbers.size == region.size() and numbers_match(result.numbers, result.clusters)
 
   limit = options.population_limit
+
+  // Chance isn't told the least excess, or asking for more would make a group look less like
+  // chance.
   chance = Chance(region, limit, options.reallocations, options.seed)
   var clusters = List<Cluster>(), numbers = List.filled(region.size(), 0), grower = Grower(region)
 
   // The queue has each center's best candidate. Those that overlap a cluster are only replaced
   // when they come up, which is soon enough because a replacement is never stronger.
-  var queue = Queue(first_candidates(region, limit, numbers))
+  var queue = Queue(first_candidates(region, options, numbers))
   loop {
     invariant are_reported_rightly(region, options, clusters)
     invariant if is_ceiling_safe(region) { have_exact_p_values(region, options, clusters) }
     invariant every each in queue.items() { each.is_on(region, limit) }
-    invariant has_the_best(region, limit, numbers, queue.items(), -1)
+    invariant has_the_best(region, options, numbers, queue.items(), -1)
 
     spec waiting = queue.items()
     queued = queue.pop() else break
 
-    proof the_top_is_unbeaten(region, limit, numbers, waiting, queued, queue.items())
+    proof the_top_is_unbeaten(region, options, numbers, waiting, queued, queue.items())
     p_value = chance.p_value(queued.score)
     if not (p_value <= options.significance) {
       prove if is_ceiling_safe(region) { leaves_none_out(region, options, clusters) } by {
@@ -200,13 +210,13 @@ pub fn scan(region: Region, options: Options) -> Findings {
     if numbers[queued.center] != 0 { continue }
 
     members = grower.grow(region, queued.center, limit)
-    best = best_candidate(region, members, numbers) else continue
+    best = best_candidate(region, members, numbers, options.least_excess) else continue
 
     prove best.center == queued.center and best.is_on(region, limit)
     if best.size != queued.size {
       spec others = queue.items()
       queue.push(best)
-      proof the_center_is_covered_again(region, limit, numbers, others, best, queue.items())
+      proof the_center_is_covered_again(region, options, numbers, others, best, queue.items())
       continue
     }
 
@@ -220,14 +230,14 @@ pub fn scan(region: Region, options: Options) -> Findings {
       p_value,
     }
 
-    proof left_ones_are_free(region, limit, numbers, clusters)
+    proof left_ones_are_free(region, options, numbers, clusters)
     prove cluster.is_measured(region, options)
     prove if is_ceiling_safe(region) { identical(p_value, p_value_of(region, options, best.score)) }
     prove if is_ceiling_safe(region) { have_exact_p_values(region, options, clusters + [cluster]) }
     proof one_more_is_reported(region, options, clusters, cluster)
     spec before = numbers
     assign(edit numbers, cluster.districts, clusters.size + 1)
-    proof the_center_is_taken(region, limit, before, numbers, queue.items(), best.center)
+    proof the_center_is_taken(region, options, before, numbers, queue.items(), best.center)
     clusters.push(cluster)
   }
 
@@ -280,55 +290,54 @@ fn is_stronger(a: Candidate, b: Candidate) -> Bool {
 }
 
 // The best candidate of each center that has one.
-fn first_candidates(region: Region, population_limit: Int, numbers: [Int]) -> List<Candidate> {
-  proved require numbers.size == region.size()
-  claim every each in result { each.is_on(region, population_limit) }
-  claim has_the_best(region, population_limit, numbers, result, -1)
+fn first_candidates(region: Region, options: Options, numbers: [Int]) -> List<Candidate> {
+  proved require numbers.size == region.size() and 0 <= options.least_excess <= max_least_excess
+  claim every each in result { each.is_on(region, options.population_limit) }
+  claim has_the_best(region, options, numbers, result, -1)
 
   batches = parallel.filled_by(region.size().ceil_div(centers_per_batch), batch => {
     first = batch * centers_per_batch
-    best_of_centers(
-      region,
-      population_limit,
-      numbers,
-      first,
-      min(first + centers_per_batch, region.size()),
-    )
+    best_of_centers(region, options, numbers, first, min(first + centers_per_batch, region.size()))
   })
 
-  proof batches_have_the_best(region, population_limit, numbers, batches)
+  proof batches_have_the_best(region, options, numbers, batches)
   batches.flatten()
 }
 
 // The same, for the centers from `first` up to `end`.
 fn best_of_centers(
   region: Region,
-  population_limit: Int,
+  options: Options,
   numbers: [Int],
   first: Int,
   end: Int,
 ) -> List<Candidate> {
   proved require numbers.size == region.size() and first >= 0 and end <= region.size()
+  proved require 0 <= options.least_excess <= max_least_excess
   claim never panics except [score]
-  claim every each in result { each.is_on(region, population_limit) }
-  claim has_the_best_of(region, population_limit, numbers, result, first, end)
+  claim every each in result { each.is_on(region, options.population_limit) }
+  claim has_the_best_of(region, options, numbers, result, first, end)
 
   var grower = Grower(region), found = List<Candidate>()
   for center in first..end {
-    members = grower.grow(region, center, population_limit)
-    if best_candidate(region, members, numbers) is some(best) { found.push(best) }
+    members = grower.grow(region, center, options.population_limit)
+    if best_candidate(region, members, numbers, options.least_excess) is some(best) {
+      found.push(best)
+    }
   }
 
   found
 }
 
-// The strongest prefix of `members` that has no district of a cluster, if any is above average.
-fn best_candidate(region: Region, members: [Int], numbers: [Int]) -> Candidate? {
+// The strongest prefix of `members` that has no district of a cluster, among those that are above
+// average and have the least excess.
+fn best_candidate(region: Region, members: [Int], numbers: [Int], least_excess: Int) -> Candidate? {
   proved require numbers.size == region.size() and has_no_repeats(members)
   proved require every member in members { 0 <= member < region.size() }
-  claim if result is some(best) { best.is_free_prefix(region, members, numbers) }
+  proved require 0 <= least_excess <= max_least_excess
+  claim if result is some(best) { best.is_free_prefix(region, members, numbers, least_excess) }
   claim every other: Candidate {
-    if other.is_free_prefix(region, members, numbers) {
+    if other.is_free_prefix(region, members, numbers, least_excess) {
       result is some(best) and not is_stronger(other, best)
     }
   }
@@ -340,11 +349,13 @@ fn best_candidate(region: Region, members: [Int], numbers: [Int]) -> Candidate? 
     invariant signatures == total_of(region.signatures, members[..at])
     invariant every earlier in members[..at] { numbers.get(earlier) == 0 }
     invariant if best is some(so_far) {
-      so_far.is_free_prefix(region, members, numbers) and so_far.size <= at
+      so_far.is_free_prefix(region, members, numbers, least_excess) and so_far.size <= at
     }
 
     invariant every other: Candidate {
-      if other.size <= at and other.is_prefix(region, members) {
+      if other.size <= at
+          and other.is_prefix(region, members)
+          and other.has_excess(region, least_excess) {
         best is some(so_far) and not is_stronger(other, so_far)
       }
     }
@@ -358,6 +369,7 @@ fn best_candidate(region: Region, members: [Int], numbers: [Int]) -> Candidate? 
     signatures += region.signatures[member]
     value = score(region, signatures, usual) else continue
     if best is some(so_far) and so_far.score >= value { continue }
+    if not is_enough(region, signatures, usual, least_excess) { continue }
     best = Candidate {
       center: members[0],
       size: at + 1,
@@ -377,15 +389,16 @@ spec fn Candidate.is_on(self, region: Region, population_limit: Int) -> Bool {
     and @is_prefix(region, growth_from(region, @center, population_limit))
 }
 
-// It's one of the map's candidates, and shares no district with these clusters.
-spec fn Candidate.is_left(
-  self,
-  region: Region,
-  population_limit: Int,
-  clusters: [Cluster],
-) -> Bool {
-  @is_on(region, population_limit)
-    and every district in growth_from(region, @center, population_limit)[..@size] {
+spec fn Candidate.has_excess(self, region: Region, least_excess: Int) -> Bool {
+  has_excess(region, @signatures, @usual, least_excess)
+}
+
+// It's one of the map's candidates, has the least excess, and shares no district with these
+// clusters.
+spec fn Candidate.is_left(self, region: Region, options: Options, clusters: [Cluster]) -> Bool {
+  @is_on(region, options.population_limit)
+    and @has_excess(region, options.least_excess)
+    and every district in growth_from(region, @center, options.population_limit)[..@size] {
       every cluster in clusters { not cluster.districts.has(district) }
     }
 }
@@ -407,6 +420,14 @@ spec fn Candidate.is_prefix(self, region: Region, members: [Int]) -> Bool {
     and identical(value, @score)
 }
 
-spec fn Candidate.is_free_prefix(self, region: Region, members: [Int], numbers: [Int]) -> Bool {
-  @is_prefix(region, members) and every member in members[..@size] { numbers.get(member) == 0 }
+spec fn Candidate.is_free_prefix(
+  self,
+  region: Region,
+  members: [Int],
+  numbers: [Int],
+  least_excess: Int,
+) -> Bool {
+  @is_prefix(region, members)
+    and @has_excess(region, least_excess)
+    and every member in members[..@size] { numbers.get(member) == 0 }
 }

@@ -1,5 +1,5 @@
 import random
-import ./plain { plain_groups, plain_scores }
+import ./plain { has_plain_excess, plain_groups, plain_scores }
 import ./samples { Sample, Sketch, grid, row, with_borders }
 
 fn within(population_limit: Int, significance: F64 = 0.05) -> Options {
@@ -96,7 +96,8 @@ fn plain_clusters(sample: Sample, options: Options) -> List<Cluster> {
   region = sample.region()
   chance = Chance(region, options.population_limit, options.reallocations, options.seed)
   candidates = plain_groups(sample, options.population_limit)
-  all = plain_scores(sample, candidates, sample.signatures).map(group => {
+  scored = plain_scores(sample, candidates, sample.signatures)
+  all = scored.filter(group => has_plain_excess(sample, group, options.least_excess)).map(group => {
     value = score(region, group.signatures, group.usual) else panic("it's above average")
     Cluster {
       districts: group.districts,
@@ -123,6 +124,7 @@ fn plain_clusters(sample: Sample, options: Options) -> List<Cluster> {
 test "the scan picks what a plain search does" (
   sketch: Sketch,
   usual: List<u8>,
+  percent: u8,
   limit: u16,
   seed: u64,
 ) {
@@ -132,6 +134,7 @@ test "the scan picks what a plain search does" (
     reallocations: 4,
     significance: each(0.2, 1.0),
     seed,
+    least_excess: each(0, Int(percent)),
   }
 
   expect scan(sample.region(), options).clusters == plain_clusters(sample, options)
@@ -140,7 +143,14 @@ test "the scan picks what a plain search does" (
 test "the scan picks what a plain search does on a map with more centers than one batch" {
   var rng = random.new(9)
   sample = grid(List.filled_by(300, _ => rng.below(60)), [100; 300], 20)
-  options = Options { population_limit: 1_000, reallocations: 4, significance: 1.0, seed: 2 }
+  options = Options {
+    population_limit: 1_000,
+    reallocations: 4,
+    significance: 1.0,
+    seed: 2,
+    least_excess: each(0, 60),
+  }
+
   expect scan(sample.region(), options).clusters.size > 10
   expect scan(sample.region(), options).clusters == plain_clusters(sample, options)
 }

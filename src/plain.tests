@@ -77,3 +77,13 @@ pub fn plain_scores(sample: Sample, groups: [List<Int>], dealt: [Int]) -> List<S
 fn log_term(seen: Int, expected: F64) -> F64 {
   if seen == 0 { 0.0 } else { F64(seen) * (F64(seen) / expected).ln() }
 }
+
+// Whether the group's real signatures are at least `percent` percent more than expected.
+pub fn has_plain_excess(sample: Sample, group: Scored, percent: Int) -> Bool {
+  // Both are multiplied by the map's usual signatures, so that they're whole numbers.
+  all_usual =
+    List.filled_by(sample.populations.size, district => plain_usual(sample, district)).sum()
+  seen = i128(group.signatures) * i128(all_usual)
+  expected = i128(sample.signatures.sum()) * i128(group.usual)
+  (seen - expected) * 100 >= expected * i128(percent)
+}

@@ -41,6 +41,22 @@ pub fn score(region: Region, signatures: Count, usual: Count) -> Score? {
   max(inside + outside, 0.0)
 }
 
+// The most that a scan may ask for, in percent.
+pub const max_least_excess = 1_000_000
+
+// The signatures are at least `percent` percent more than expected, with no rounding.
+pub spec fn has_excess(region: Region, signatures: Int, usual: Int, percent: Int) -> Bool {
+  100 * signatures * region.total_usual >= (100 + percent) * region.total_signatures * usual
+}
+
+pub fn is_enough(region: Region, signatures: Count, usual: Count, least_excess: Int) -> Bool {
+  proved require 0 <= least_excess <= max_least_excess
+  claim result == has_excess(region, signatures, usual, least_excess)
+
+  100 * i128(signatures) * i128(region.total_usual)
+    >= i128(100 + least_excess) * i128(region.total_signatures) * i128(usual)
+}
+
 // The score of a group of districts, if each district has the signatures in `dealt`.
 pub spec fn group_score(region: Region, dealt: [Int], group: [Int]) -> Score? {
   score(region, try Count.of(total_of(dealt, group)), try Count.of(total_of(region.usual, group)))

@@ -47,6 +47,16 @@ test "a group that's a hair above average doesn't get a negative score" {
   expect score(region, 178_108_911_381, 547_257_170_688) is some(value) and 0.0 <= value < 1e-20
 }
 
+test "one signature decides the least excess among the largest totals" {
+  region = map_with(max_total, max_total)
+  (usual, percent, needed) =
+    each((max_total / 2, 10, 550_000_000_000), (99_990_000, max_least_excess, 999_999_990_000))
+
+  expect is_enough(region, needed, usual, percent)
+  expect not is_enough(region, needed - 1, usual, percent)
+  expect not is_enough(region, max_total, max_total, percent)
+}
+
 test "it matches the textbook formula" (inside: u8, outside: u8, people: u8, others: u8) {
   (c, total) = (F64(inside) + 1.0, F64(inside) + F64(outside) + 2.0)
   e = total * (F64(people) + 1.0) / (F64(people) + F64(others) + 2.0)

@@ -43,6 +43,10 @@ type Options struct {
 	Reallocations   int     // How many to test against, such as 999.
 	Significance    float64 // The largest p-value to report, such as 0.05.
 	Seed            uint64  // The same seed gives the same reallocations.
+
+	// LeastExcess is a percentage from 0 to 1,000,000. With 50, a cluster needs at least 50% more
+	// signatures than expected. It doesn't change any group's score or p-value.
+	LeastExcess int
 }
 
 // A Cluster is a connected group of districts with more signatures than expected.
@@ -96,6 +100,7 @@ func FindClusters(districts Districts, options Options, numbers []int64) ([]Clus
 		reallocations:    C.int64_t(options.Reallocations),
 		significance:     C.double(options.Significance),
 		seed:             C.uint64_t(options.Seed),
+		least_excess:     C.int64_t(options.LeastExcess),
 	}
 	output := C.petition_MutableIntSlice{
 		data: (*C.int64_t)(unsafe.SliceData(numbers)),

@@ -158,6 +158,24 @@ func TestEachOptionReachesTheScan(t *testing.T) {
 	expectRefusal(t, err, "there are too few reallocations to reach that significance")
 }
 
+func TestTheLeastExcessReachesTheScan(t *testing.T) {
+	districts := grid(6, 1, 0, 1000)
+	districts.Signatures = []int64{400, 200, 390, 70, 70, 70}
+	options := usual
+	options.LeastExcess = 75
+	numbers := make([]int64, 6)
+	if _, err := FindClusters(districts, options, numbers); err != nil {
+		t.Fatal(err)
+	}
+	for _, options.LeastExcess = range []int{-1, 1_000_001} {
+		_, err := FindClusters(districts, options, numbers)
+		expectRefusal(t, err, "the least excess must be from 0 to 1000000 percent")
+	}
+	if !slices.Equal(numbers, []int64{1, 0, 2, 0, 0, 0}) {
+		t.Errorf("the numbers are %v", numbers)
+	}
+}
+
 func TestUsualSignaturesReachTheScanAndAreNotChanged(t *testing.T) {
 	districts := grid(2, 1, 2, 1000)
 	districts.UsualSignatures = []int64{0, 3}

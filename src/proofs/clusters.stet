@@ -2,10 +2,16 @@
 
 part of clusters
 
-// It's one of the map's candidates, and none of its districts has a cluster number.
-spec fn Candidate.is_free(self, region: Region, population_limit: Int, numbers: [Int]) -> Bool {
+// It's one of the map's candidates, has the least excess, and has no district with a cluster
+// number.
+spec fn Candidate.is_free(self, region: Region, options: Options, numbers: [Int]) -> Bool {
   0 <= @center < region.size()
-    and @is_free_prefix(region, growth_from(region, @center, population_limit), numbers)
+    and @is_free_prefix(
+      region,
+      growth_from(region, @center, options.population_limit),
+      numbers,
+      options.least_excess,
+    )
 }
 
 spec fn is_among(candidate: Candidate, others: [Candidate]) -> Bool {
@@ -23,7 +29,7 @@ spec fn are_reported_rightly(region: Region, options: Options, clusters: [Cluste
   every at, cluster in clusters {
     cluster.is_sound(region, options)
       and cluster.is_measured(region, options)
-      and cluster.is_strongest(region, options.population_limit, clusters[..at])
+      and cluster.is_strongest(region, options, clusters[..at])
   }
 }
 
@@ -35,7 +41,7 @@ spec fn Candidate.is_covered(self, queued: [Candidate]) -> Bool {
 // Every free candidate is covered, unless it grows from the center that's being looked at.
 spec fn has_the_best(
   region: Region,
-  population_limit: Int,
+  options: Options,
   numbers: [Int],
   queued: [Candidate],
   except_center: Int,
@@ -43,7 +49,7 @@ spec fn has_the_best(
   opaque
 
   every other: Candidate {
-    if other.is_free(region, population_limit, numbers) and other.center != except_center {
+    if other.is_free(region, options, numbers) and other.center != except_center {
       other.is_covered(queued)
     }
   }
@@ -51,37 +57,37 @@ spec fn has_the_best(
 
 spec fn has_the_best_of(
   region: Region,
-  population_limit: Int,
+  options: Options,
   numbers: [Int],
   queued: [Candidate],
   first: Int,
   end: Int,
 ) -> Bool {
   every other: Candidate {
-    if other.is_free(region, population_limit, numbers) and first <= other.center < end {
+    if other.is_free(region, options, numbers) and first <= other.center < end {
       other.is_covered(queued)
     }
   }
 }
 
-spec fn is_unbeaten(region: Region, population_limit: Int, numbers: [Int], top: Candidate) -> Bool {
+spec fn is_unbeaten(region: Region, options: Options, numbers: [Int], top: Candidate) -> Bool {
   opaque
 
   every other: Candidate {
-    if other.is_free(region, population_limit, numbers) { not is_stronger(other, top) }
+    if other.is_free(region, options, numbers) { not is_stronger(other, top) }
   }
 }
 
 proof fn batches_have_the_best(
   region: Region,
-  population_limit: Int,
+  options: Options,
   numbers: [Int],
   batches: [List<Candidate>],
 ) {
   require every at, batch in batches {
     has_the_best_of(
       region,
-      population_limit,
+      options,
       numbers,
       batch,
       at * centers_per_batch,
@@ -91,7 +97,7 @@ proof fn batches_have_the_best(
 
   claim has_the_best_of(
     region,
-    population_limit,
+    options,
     numbers,
     batches.flat_map(batch => batch),
     0,
@@ -100,21 +106,14 @@ proof fn batches_have_the_best(
 
   if batches.last() is some(last) {
     rest = batches[..batches.size - 1]
-    batches_have_the_best(region, population_limit, numbers, rest)
+    batches_have_the_best(region, options, numbers, rest)
   }
 }
 
-proof fn left_ones_are_free(
-  region: Region,
-  population_limit: Int,
-  numbers: [Int],
-  clusters: [Cluster],
-) {
+proof fn left_ones_are_free(region: Region, options: Options, numbers: [Int], clusters: [Cluster]) {
   require numbers.size == region.size(), numbers_match(numbers, clusters)
   claim every other: Candidate {
-    if other.is_left(region, population_limit, clusters) {
-      other.is_free(region, population_limit, numbers)
-    }
+    if other.is_left(region, options, clusters) { other.is_free(region, options, numbers) }
   }
 }
 
@@ -126,12 +125,12 @@ proof fn weaker_ones_are_explained(
   top: Candidate,
 ) {
   require numbers.size == region.size(), numbers_match(numbers, clusters)
-  require is_unbeaten(region, options.population_limit, numbers, top)
+  require is_unbeaten(region, options, numbers, top)
   require 0 <= options.reallocations <= 1 << 56,
     not (p_value_of(region, options, top.score) <= options.significance)
   claim leaves_none_out(region, options, clusters)
 
-  left_ones_are_free(region, options.population_limit, numbers, clusters)
+  left_ones_are_free(region, options, numbers, clusters)
   prove every other: Candidate {
     if other.score <= top.score {
       p_value_of(region, options, other.score) >= p_value_of(region, options, top.score)
@@ -163,56 +162,60 @@ proof fn one_more_is_reported(
 ) {
   require are_reported_rightly(region, options, clusters), cluster.is_sound(region, options)
   require cluster.is_measured(region, options)
-  require cluster.is_strongest(region, options.population_limit, clusters)
+  require cluster.is_strongest(region, options, clusters)
   claim are_reported_rightly(region, options, clusters + [cluster])
 }
 
 proof fn the_top_is_unbeaten(
   region: Region,
-  population_limit: Int,
+  options: Options,
   numbers: [Int],
   before: [Candidate],
   top: Candidate,
   after: [Candidate],
 ) {
-  require has_the_best(region, population_limit, numbers, before, -1),
-    is_one_more(before, after, top)
+  require has_the_best(region, options, numbers, before, -1), is_one_more(before, after, top)
   require every each in before { not is_stronger(each, top) }
-  claim is_unbeaten(region, population_limit, numbers, top)
-  claim has_the_best(region, population_limit, numbers, after, top.center)
+  claim is_unbeaten(region, options, numbers, top)
+  claim has_the_best(region, options, numbers, after, top.center)
 }
 
 proof fn the_center_is_covered_again(
   region: Region,
-  population_limit: Int,
+  options: Options,
   numbers: [Int],
   before: [Candidate],
   best: Candidate,
   after: [Candidate],
 ) {
-  require has_the_best(region, population_limit, numbers, before, best.center),
+  require has_the_best(region, options, numbers, before, best.center),
     is_one_more(after, before, best)
   require every other: Candidate {
-    if other.is_free_prefix(region, growth_from(region, best.center, population_limit), numbers) {
+    if other.is_free_prefix(
+      region,
+      growth_from(region, best.center, options.population_limit),
+      numbers,
+      options.least_excess,
+    ) {
       not is_stronger(other, best)
     }
   }
 
-  claim has_the_best(region, population_limit, numbers, after, -1)
+  claim has_the_best(region, options, numbers, after, -1)
 }
 
 proof fn the_center_is_taken(
   region: Region,
-  population_limit: Int,
+  options: Options,
   before: [Int],
   after: [Int],
   queued: [Candidate],
   center: Int,
 ) {
-  require has_the_best(region, population_limit, before, queued, center)
+  require has_the_best(region, options, before, queued, center)
   require before.size == after.size, after.get(center) != 0
   require every district, number in after { number != 0 or before[district] == 0 }
-  claim has_the_best(region, population_limit, after, queued, -1)
+  claim has_the_best(region, options, after, queued, -1)
 }
 
 proof fn strong_districts_are_candidates(
@@ -228,6 +231,12 @@ proof fn strong_districts_are_candidates(
 
   prove every district, people in region.populations {
     if people <= options.population_limit
+        and has_excess(
+          region,
+          region.signatures[district],
+          region.usual[district],
+          options.least_excess,
+        )
         and numbers[district] == 0
         and group_score(region, region.signatures, [district]) is some(value) {
       Candidate {
@@ -237,7 +246,7 @@ proof fn strong_districts_are_candidates(
         usual: region.usual[district],
         signatures: region.signatures[district],
         score: value,
-      }.is_left(region, options.population_limit, clusters)
+      }.is_left(region, options, clusters)
     }
   }
 }
