@@ -335,6 +335,62 @@ func TestAWholeCountry(t *testing.T) {
 	}
 }
 
+// countryWithCities has 650 districts and about a million signatures. Four cities sign everything
+// more than the countryside does, and each district strays a little from its habit on this petition.
+// The 19 districts that grow first from district 351 sign it at twice their usual rate, and `area`
+// has 1 for those.
+func countryWithCities() (districts Districts, area []int64) {
+	const width, height = 26, 25
+	districts = grid(width, height, 0, 100_000)
+	area = make([]int64, width*height)
+	for _, district := range []int{
+		273, 298, 299, 300, 323, 324, 325, 326, 327, 348, 349, 350, 351, 352, 353, 376, 377, 378, 403,
+	} {
+		area[district] = 1
+	}
+
+	random := rand.New(rand.NewSource(1))
+	for district := range area {
+		x, y := float64(district%width), float64(district/width)
+		habit := 1100 * math.Exp(0.2*random.NormFloat64())
+		for _, city := range [][2]float64{{4, 4}, {21, 5}, {5, 20}, {20, 20}} {
+			if math.Hypot(x-city[0], y-city[1]) <= 2.5 {
+				habit *= 3.5
+			}
+		}
+		mean := habit * float64(1+area[district]) * math.Exp(0.08*random.NormFloat64())
+		districts.Signatures[district] = int64(mean + math.Sqrt(mean)*random.NormFloat64())
+		districts.UsualSignatures = append(districts.UsualSignatures, int64(30*habit))
+	}
+	return districts, area
+}
+
+func TestALargePetitionFloodsTheMapUnlessBothAreGiven(t *testing.T) {
+	districts, area := countryWithCities()
+	find := func(usualSignatures []int64, leastExcess int) ([]Cluster, []int64) {
+		districts := districts
+		districts.UsualSignatures = usualSignatures
+		options := Options{PopulationLimit: 3_000_000, Reallocations: 999, Significance: 0.01, Seed: 1}
+		options.LeastExcess = leastExcess
+		numbers := make([]int64, len(area))
+		clusters, err := FindClusters(districts, options, numbers)
+		if err != nil {
+			t.Fatal(err)
+		}
+		return clusters, numbers
+	}
+
+	neither, _ := find(nil, 0)
+	usualAlone, _ := find(districts.UsualSignatures, 0)
+	excessAlone, _ := find(nil, 50)
+	if min(len(neither), len(usualAlone), len(excessAlone)) < 5 {
+		t.Errorf("got only %d, %d and %d clusters", len(neither), len(usualAlone), len(excessAlone))
+	}
+	if both, numbers := find(districts.UsualSignatures, 50); !slices.Equal(numbers, area) {
+		t.Errorf("got %v, want just the area", both)
+	}
+}
+
 // countryWithEmptyLand has 35,000 districts, and about this share of them are empty. The others
 // have 1,000 to 3,000 people, of whom about 5% signed.
 func countryWithEmptyLand(share float64) Districts {
