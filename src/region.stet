@@ -230,22 +230,20 @@ fn checked_usual(given: [Int], populations: [Count]) -> (List<Count>, Count)
 
   if given.is_empty() { return (populations, populations.sum()) }
   if given.size != populations.size { fail :wrong_usual_size }
-  if given.all(number => number == 0) and populations.sum() > 0 { fail :usual_all_zero }
-
-  var usual = List<Count>(), total: Count = 0
   for district, number in given {
-    has_people = populations[district] > 0
     if number < 0 { fail :negative_usual(district) }
-    if number > 0 and not has_people { fail :usual_without_people(district) }
-
-    // If nothing were expected of its people, one signature there would score infinity.
-    counted = if number == 0 and has_people { 1 } else { number }
-    if counted > max_total - total { fail :usual_too_large }
-    usual.push(counted)
-    total += counted
+    if number > 0 and populations[district] == 0 { fail :usual_without_people(district) }
   }
 
-  (usual, total)
+  if given.all(number => number == 0) and populations.sum() > 0 { fail :usual_all_zero }
+
+  // If nothing were expected of a district's people, one signature there would score infinity.
+  counted = List.filled_by(given.size, district => {
+    if given[district] == 0 and populations[district] > 0 { 1 } else { given[district] }
+  })
+
+  prove counted == counted_usual(given, populations)
+  checked_counts(counted) catch :total_too_large { fail :usual_too_large }
 }
 
 // Returns each district's neighbors.
