@@ -2,12 +2,13 @@
 
 import ./src/clusters {
   Cluster, Options, are_the_strongest, have_exact_p_values, leaves_none_out,
-  misses_no_strong_district, numbers_match, scan,
+  misses_no_strong_district, numbers_match, scan, yields_only_to_stronger,
 }
 import ./src/growth { growth_from }
-import ./src/region { Districts, DistrictsProblem, Region, are_valid_usual }
+import ./src/region { Districts, DistrictsProblem, Region, are_valid_usual, counted_usual }
 import ./src/score { is_ceiling_safe, max_least_excess }
 import ./src/smoothing { is_smoothed, neighborhood_is_the_callers, smoothed_rate }
+import ./src/totals { total_of }
 
 pub type Problem =
   | districts(DistrictsProblem)
@@ -78,6 +79,13 @@ export fn find_clusters(
     }
   }
 
+  // No cluster is milder than was asked for, going by the caller's arrays alone.
+  claim if succeeds {
+    every cluster in result {
+      is_as_sharp_as_asked(cluster.districts, districts, usual_signatures, options.least_excess)
+    }
+  }
+
   // "No clusters" is a finding: unless the map has no people, some of them are in a candidate.
   claim if succeeds and districts.populations.sum() > 0 {
     any district, people in districts.populations {
@@ -96,6 +104,7 @@ export fn find_clusters(
   claim if succeeds and is_ceiling_safe(Region(districts, usual_signatures)) {
     have_exact_p_values(Region(districts, usual_signatures), options, result)
       and leaves_none_out(Region(districts, usual_signatures), options, result)
+      and yields_only_to_stronger(Region(districts, usual_signatures), options, result)
       and misses_no_strong_district(Region(districts, usual_signatures), options, cluster_numbers)
   }
 
@@ -124,6 +133,20 @@ export fn find_clusters(
     == have_exact_p_values(Region(districts, usual_signatures), options, findings.clusters)
   prove is_ceiling_safe(region) == is_ceiling_safe(Region(districts, usual_signatures))
   findings.clusters
+}
+
+// The group's share of the petition is above its share of the usual signatures, and by at least
+// this percentage.
+spec fn is_as_sharp_as_asked(
+  group: [Int],
+  districts: Districts,
+  given: [Int],
+  percent: Int,
+) -> Bool {
+  counted = counted_usual(given, districts.populations)
+  seen = total_of(districts.signatures, group) * counted.sum()
+  expected = districts.signatures.sum() * total_of(counted, group)
+  seen > expected and 100 * (seen - expected) >= percent * expected
 }
 
 // One person fits, the smallest p-value is significant, and the least excess is in range.

@@ -126,6 +126,30 @@ pub spec fn leaves_none_out(region: Region, options: Options, clusters: [Cluster
   }
 }
 
+// Each significant candidate that has the least excess overlaps a cluster that's at least as
+// strong, which may be the candidate itself.
+pub spec fn yields_only_to_stronger(region: Region, options: Options, clusters: [Cluster]) -> Bool {
+  opaque
+
+  every other: Candidate {
+    if other.is_left(region, options, [])
+        and p_value_of(region, options, other.score) <= options.significance {
+      other.yields_to_one_of(region, options, clusters)
+    }
+  }
+}
+
+spec fn Candidate.yields_to_one_of(
+  self,
+  region: Region,
+  options: Options,
+  clusters: [Cluster],
+) -> Bool {
+  any cluster in clusters {
+    not (@score > cluster.score) and not @is_left(region, options, [cluster])
+  }
+}
+
 // A district that fits the limit, has the least excess, and that chance wouldn't explain even by
 // itself, is in a cluster.
 pub spec fn misses_no_strong_district(region: Region, options: Options, numbers: [Int]) -> Bool {
@@ -173,6 +197,7 @@ pub fn scan(region: Region, options: Options) -> Findings {
   claim if is_ceiling_safe(region) {
     have_exact_p_values(region, options, result.clusters)
       and leaves_none_out(region, options, result.clusters)
+      and yields_only_to_stronger(region, options, result.clusters)
       and misses_no_strong_district(region, options, result.numbers)
   }
 
@@ -242,6 +267,7 @@ pub fn scan(region: Region, options: Options) -> Findings {
   }
 
   proof strong_districts_are_candidates(region, options, numbers, clusters)
+  proof left_out_ones_yield(region, options, clusters)
   Findings { clusters, numbers }
 }
 

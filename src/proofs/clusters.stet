@@ -250,3 +250,36 @@ proof fn strong_districts_are_candidates(
     }
   }
 }
+
+proof fn left_out_ones_yield(region: Region, options: Options, clusters: [Cluster]) {
+  require are_reported_rightly(region, options, clusters)
+  claim if leaves_none_out(region, options, clusters) {
+    yields_only_to_stronger(region, options, clusters)
+  }
+
+  prove every other: Candidate {
+    if other.is_left(region, options, []) {
+      other.is_left(region, options, clusters) or other.yields_to_one_of(region, options, clusters)
+    }
+  } by {
+    is_left_or_yields(region, options, clusters, other)
+  }
+}
+
+// The first cluster that overlaps a candidate was picked while that candidate was still left.
+proof fn is_left_or_yields(
+  region: Region,
+  options: Options,
+  clusters: [Cluster],
+  other: Candidate,
+) {
+  require are_reported_rightly(region, options, clusters), other.is_left(region, options, [])
+  claim other.is_left(region, options, clusters)
+    or other.yields_to_one_of(region, options, clusters)
+
+  if clusters.last() is some(last) {
+    earlier = clusters[..clusters.size - 1]
+    prove last.is_strongest(region, options, earlier)
+    is_left_or_yields(region, options, earlier, other)
+  }
+}
