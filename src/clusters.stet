@@ -457,3 +457,14 @@ spec fn Candidate.is_free_prefix(
     and @has_excess(region, least_excess)
     and every member in members[..@size] { numbers.get(member) == 0 }
 }
+
+// A group that's in both lists, in whatever order its districts joined, has one score and p-value.
+pub spec fn agree_on_figures(first: [Cluster], second: [Cluster]) -> Bool {
+  every a in first {
+    every b in second {
+      if is_permutation(a.districts, b.districts) {
+        identical(a.score, b.score) and identical(a.p_value, b.p_value)
+      }
+    }
+  }
+}

@@ -333,3 +333,19 @@ pub proof fn only_the_borders_matter(
     same_members_sorted(a.neighbors[district], b.neighbors[district], (x, y) => x < y)
   }
 }
+
+pub proof fn populations_are_the_default_usual(districts: Districts) {
+  require districts.is_valid()
+  claim are_valid_usual(districts.populations, districts.populations)
+  claim identical(Region(districts, districts.populations), Region(districts))
+
+  prove counted_usual(districts.populations, districts.populations) == districts.populations
+
+  only_the_borders_matter(
+    Region(districts, districts.populations),
+    districts,
+    Region(districts),
+    districts,
+    [],
+  )
+}

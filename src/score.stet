@@ -53,6 +53,9 @@ pub fn is_enough(region: Region, signatures: Count, usual: Count, least_excess: 
   proved require 0 <= least_excess <= max_least_excess
   claim result == has_excess(region, signatures, usual, least_excess)
 
+  // 0 asks for nothing more than having a score does.
+  claim if least_excess == 0 and is_above_average(region, signatures, usual) { result }
+
   100 * i128(signatures) * i128(region.total_usual)
     >= i128(100 + least_excess) * i128(region.total_signatures) * i128(usual)
 }

@@ -283,3 +283,30 @@ proof fn is_left_or_yields(
     is_left_or_yields(region, options, earlier, other)
   }
 }
+
+pub proof fn figures_ignore_the_least_excess(
+  region: Region,
+  options: Options,
+  least_excess: Int,
+  first: [Cluster],
+  second: [Cluster],
+) {
+  spec changed = Options { ..options, least_excess }
+
+  require are_the_strongest(region, options, first), have_exact_p_values(region, options, first)
+  require are_the_strongest(region, changed, second), have_exact_p_values(region, changed, second)
+
+  claim agree_on_figures(first, second)
+
+  prove every a in first {
+    every b in second {
+      if is_permutation(a.districts, b.districts) {
+        identical(a.score, b.score) and identical(a.p_value, b.p_value)
+      }
+    }
+  } by {
+    prove a.is_measured(region, options) and b.is_measured(region, changed)
+    permutation_sum(a.districts, b.districts, district => region.signatures.get(district) else 0)
+    permutation_sum(a.districts, b.districts, district => region.usual.get(district) else 0)
+  }
+}
