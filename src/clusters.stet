@@ -257,8 +257,6 @@ pub fn scan(region: Region, options: Options) -> Findings {
 
     proof left_ones_are_free(region, options, numbers, clusters)
     prove cluster.is_measured(region, options)
-    prove if is_ceiling_safe(region) { identical(p_value, p_value_of(region, options, best.score)) }
-    prove if is_ceiling_safe(region) { have_exact_p_values(region, options, clusters + [cluster]) }
     proof one_more_is_reported(region, options, clusters, cluster)
     spec before = numbers
     assign(edit numbers, cluster.districts, clusters.size + 1)

@@ -18,6 +18,8 @@ pub fn reallocate(region: Region, seed: u64, number: Int) -> List<Count> {
     // signatures.
     invariant usual_left == region.usual[at..].sum()
     invariant dealt.sum() + signatures_left == region.total_signatures
+
+    // No signature is left over with nowhere to go.
     invariant signatures_left == 0 or usual_left > 0
 
     share = binomial(edit rng, signatures_left, usual, usual_left)

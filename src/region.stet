@@ -339,8 +339,6 @@ pub proof fn populations_are_the_default_usual(districts: Districts) {
   claim are_valid_usual(districts.populations, districts.populations)
   claim identical(Region(districts, districts.populations), Region(districts))
 
-  prove counted_usual(districts.populations, districts.populations) == districts.populations
-
   only_the_borders_matter(
     Region(districts, districts.populations),
     districts,

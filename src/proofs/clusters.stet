@@ -279,7 +279,6 @@ proof fn is_left_or_yields(
 
   if clusters.last() is some(last) {
     earlier = clusters[..clusters.size - 1]
-    prove last.is_strongest(region, options, earlier)
     is_left_or_yields(region, options, earlier, other)
   }
 }
@@ -305,7 +304,6 @@ pub proof fn figures_ignore_the_least_excess(
       }
     }
   } by {
-    prove a.is_measured(region, options) and b.is_measured(region, changed)
     permutation_sum(a.districts, b.districts, district => region.signatures.get(district) else 0)
     permutation_sum(a.districts, b.districts, district => region.usual.get(district) else 0)
   }
