@@ -16,12 +16,13 @@ None.
 7. The same districts, usual signatures, options and seed always give the same answer.
 8. Good input is never refused.
 9. On a map that has people, "no clusters" means that some district with people was looked at.
-10. Usual signatures take the place of people in what's expected, in scores and in reallocations, and
-    nowhere else. Usual signatures equal to the populations give just the answer that none do.
+10. Usual signatures take the place of people in what's expected, in scores and in reallocations,
+    and nowhere else. Usual signatures equal to the populations give just the answer that none do.
 11. With the same seed, a group's score and p-value are the same whatever the least excess.
 
 ## Other rules
-- A call that is refused leaves the caller's arrays as they were. No call changes the usual signatures.
+- A call that is refused leaves the caller's arrays as they were. No call changes the usual
+  signatures.
 - Smoothing doesn't look at the usual signatures, so it doesn't refuse bad ones either.
 - A map with no people may have usual signatures that are all 0.
 - The least excess is judged on whole numbers, and not on the rounded expected signatures that a
@@ -29,8 +30,8 @@ None.
 - A district may have more signatures than people, since a small district's population is often out
   of date. Signatures are treated as Poisson counts, so a reallocation may overfill a district too.
 - A signature in a district with no people has the whole call refused, as it has no rate.
-- A border that only one side lists is refused. Either list could be the wrong one, and a guess could
-  join districts that don't touch.
+- A border that only one side lists is refused. Either list could be the wrong one, and a guess
+  could join districts that don't touch.
 - The order of a neighbor list, a repeat in it, and a district that lists itself make no difference.
 - A district's own rate counts as evidence that its neighborhood really varies.
 - A district with no people has an own rate of 0, and is given its local average. That is 0 too if

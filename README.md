@@ -16,6 +16,11 @@ and finds connected groups of districts whose support chance would rarely produc
 - **Empty land** stops a candidate: in the scan, a border between two districts that both have no
   people doesn't count. So a cluster may cross one empty district, such as a park or a river, but
   never steps from one to another. Both sides still have to list such a border.
+- **Usual signatures,** if you give them, say how much each district usually signs. They take the
+  place of people in what's expected, so a city that signs everything isn't a cluster for that
+  alone.
+- **A least excess,** if you give one, is how many percent more signatures than expected a cluster
+  needs. It keeps a large petition's small differences off the map, though they beat chance.
 
 ## Limits
 - **A district over the population limit is never reported,** however strong it is. The limit is a
@@ -29,6 +34,9 @@ and finds connected groups of districts whose support chance would rarely produc
   island keeps its own rate, even if that's 3 signatures from 5 people.
 - Signatures are treated as Poisson counts, which errs toward fewer clusters if a large share of
   people signed: 88% of 1,000 people, where 80% signed elsewhere, is put down to chance.
+- **Usual signatures are taken as exact,** so they should come from far more signatures than the
+  petition has. Otherwise a district whose usual is low by luck looks strong.
+- The least excess is asked of a cluster as a whole, and some of its districts may fall short.
 
 ## Build it and run the demo
 You need Stet, Go 1.22 or later, and a C compiler for cgo.
@@ -81,16 +89,43 @@ Rates are signatures per person. Cluster 1 is the strongest, and 0 means none. B
 `*InputError` that says what's wrong. Both of two neighbors have to list each other, and signatures
 and populations may each add up to 10^12. Goroutines may call at the same time.
 
+### Where it's unusually strong
+A scan may be given usual signatures, a least excess or both. For a large petition, give both.
+
+```go
+	districts.UsualSignatures = []int64{90_000, 80_000, 2_000, 100, 12_000} // last year's totals
+	options.LeastExcess = 50 // at least 50% more than expected
+	clusters, err = petition.FindClusters(districts, options, numbers)
+	if err != nil {
+		log.Fatal(err)
+	}
+	fmt.Printf("%v %.1f\n", numbers, clusters[0].ExpectedSignatures) // [0 0 1 1 0] 2.2
+```
+
+A group's expected signatures are then the petition's total times its share of the usual signatures.
+Scores and reallocations go by that, so a cluster's rate per person may be below the whole map's.
+The population limit, growth, empty land and a cluster's population still go by people. A district
+with people and a usual of 0 counts as having 1. The list is empty, or has a number for each
+district. None may be negative, or above 0 where nobody lives. They can't all be 0 on a map that has
+people, and may add up to 10^12, counting those 1s.
+
+The least excess is a whole percentage from 0 to 1,000,000, and exactly that much is enough. A
+candidate that falls short is passed over and hides no other, so the sharp core of a broad, mild
+area can be reported in its place. The reallocations ignore it, so asking for more never makes a
+group look less like chance. If nothing is enough, there are no clusters. Smoothing looks at neither
+of the two.
+
+### Time and memory
 A scan's time grows with the districts, the districts that fit in the limit, and the reallocations.
 With 999 reallocations on four cores, 650 districts with a limit of half the population take under
-0.1 s, and 35,000 with a limit of 5% take 9 to 17 s. A petition with under 100 signatures takes up to
-twice as long. With a limit of 0.5%, a grid of 35,000 takes a second or two, whether none of its
-districts are empty or most are. Scattered empty districts do make candidates larger: with a limit of
-5%, that grid takes 13 s and not 9 s if 40% are empty. A call can't be canceled. It uses a core for
-each 128 reallocations, up to all of them or `STET_CORES`, and about 1 KB per district on each.
+0.1 s, and 35,000 with a limit of 5% take 9 to 17 s. A petition with under 100 signatures takes up
+to twice as long. With a limit of 0.5%, a grid of 35,000 takes a second or two, whether none of its
+districts are empty or most are. Scattered empty districts do make candidates larger: with a limit
+of 5%, that grid takes 13 s and not 9 s if 40% are empty. A call can't be canceled. It uses a core
+for each 128 reallocations, up to all of them or `STET_CORES`, and about 1 KB per district on each.
 
 ## What's proved
-These hold for every call that returns.
+These hold for every call that returns, with or without usual signatures and a least excess.
 - A call is accepted just when its input is good, and one that's refused fills in nothing.
 - If a scan of a map with people is accepted, some district with people is in a candidate.
 - The order of a neighbor list, a repeat in it, and a district that lists itself make no difference.
@@ -102,20 +137,27 @@ These hold for every call that returns.
 - Every reported cluster is one of those candidates. It's connected without any step from one empty
   district to another, stays within the population limit, and shares no district with another. The
   cluster numbers mark exactly its districts.
-- Its population and signatures are its districts' totals, its expected signatures and score are
-  worked out from those, and its rate is above the whole map's.
-- No candidate that's apart from the earlier clusters scores higher than it.
+- Its population and signatures are its districts' totals. Its expected signatures and score are
+  worked out from its signatures and its usual signatures, which are its people if none are given.
+- It has more signatures than expected, by at least the least excess. The claim works that out from
+  your arrays, with no rounding.
+- No candidate that has the least excess, and is apart from the earlier clusters, scores higher.
 - Its p-value is at most the significance, and at least 1 / (reallocations + 1).
 - Each random reallocation has exactly the real number of signatures, and none where nobody lives.
   That goes for the rows of floats that the scan reads, too.
+- Usual signatures equal to the populations give just the answer that none do, whenever the
+  scan with none is accepted.
 
 The scan of the reallocations skips the candidates that a cheap ceiling says can't set a record.
 **That ceiling is only tested.** Given that it's right, these are proved as well:
 - A p-value counts the real map, and exactly those of the seed's reallocations that have a candidate
-  as strong.
-- No significant candidate is left out, unless it overlaps a reported cluster. So a district that
-  fits the limit, and is significant by itself, is in a cluster. This says nothing of a connected
-  group that isn't a candidate, and most aren't.
+  as strong, whatever that candidate's excess.
+- A group that's reported by two scans which differ only in the least excess has the same score and
+  p-value in both.
+- No significant candidate that has the least excess is left out, unless it overlaps a reported
+  cluster that's at least as strong. So a district that fits the limit, and by itself is significant
+  and has the least excess, is in a cluster. This says nothing of a connected group that isn't a
+  candidate, and most aren't.
 
 The proofs assume that work on several cores gives a plain loop's result. They don't say that a call
 ends, or how long it takes.
@@ -124,8 +166,10 @@ ends, or how long it takes.
 - That the score is Kulldorff's ratio. The proofs take the library's formula as given, and the tests
   compare whole answers with a plain scan that has its own growth and score.
 - That the ceiling never rules out a record, and that it rules out nearly everything else.
-- That reallocations follow the populations, and that noise raises false alarms about as often as the
-  significance says.
+- That reallocations follow the usual signatures or the populations, and that noise raises false
+  alarms about as often as the significance says.
+- That on a map of 650 districts with four cities and a million signatures, usual signatures and a
+  least excess together leave just the area that signed at twice its usual rate.
 - That a seed repeats its answer on any number of cores, and its reallocations in later versions.
 - That a large grid with 65% of its districts empty is scanned about as fast as a full one.
 - How far a rate moves toward its local average.
