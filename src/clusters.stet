@@ -298,7 +298,7 @@ fn Queue.pop(edit self) -> Candidate? {
   @heap.pop(is_stronger)
 }
 
-fn assign(edit numbers: [Int], districts: [Int], number: Int) {
+pub fn assign(edit numbers: [Int], districts: [Int], number: Int) {
   claim every district, now in numbers {
     now == if districts.has(district) { number } else { (old numbers)[district] }
   }
