@@ -5,6 +5,7 @@ import ./src/clusters {
   misses_no_strong_district, numbers_match, scan, yields_only_to_stronger,
 }
 import ./src/growth { growth_from }
+import ./src/joining { join_parts }
 import ./src/region { Districts, DistrictsProblem, Region, are_valid_usual, counted_usual }
 import ./src/score { is_ceiling_safe, max_least_excess }
 import ./src/smoothing { is_smoothed, neighborhood_is_the_callers, smoothed_rate }
@@ -60,11 +61,15 @@ export fn smooth_rates(districts: Districts, edit rates: [F64]) fails Problem us
 //
 // `usual_signatures` says how much each district usually signs, and takes the place of people in
 // what's expected. An empty list means that none are given.
+//
+// With `join_touching`, the clusters that the scan finds are parts, and those that touch are
+// reported as one, as far as the population limit allows.
 export fn find_clusters(
   districts: Districts,
   options: Options,
   edit cluster_numbers: [Int],
   usual_signatures: [Int] = [],
+  join_touching: Bool = false,
 ) -> List<Cluster> fails Problem uses nothing {
   claim succeeds
     == (districts.is_valid()
@@ -96,16 +101,19 @@ export fn find_clusters(
   }
 
   // Each cluster's figures come from its districts, and it's the strongest candidate that's left.
-  claim if succeeds {
+  claim if succeeds and not join_touching {
     are_the_strongest(Region(districts, usual_signatures), options, result)
   }
 
   // The p-values count the reallocations, and the clusters go on until chance explains the rest.
-  claim if succeeds and is_ceiling_safe(Region(districts, usual_signatures)) {
+  claim if succeeds and not join_touching and is_ceiling_safe(Region(districts, usual_signatures)) {
     have_exact_p_values(Region(districts, usual_signatures), options, result)
       and leaves_none_out(Region(districts, usual_signatures), options, result)
       and yields_only_to_stronger(Region(districts, usual_signatures), options, result)
-      and misses_no_strong_district(Region(districts, usual_signatures), options, cluster_numbers)
+  }
+
+  claim if succeeds and is_ceiling_safe(Region(districts, usual_signatures)) {
+    misses_no_strong_district(Region(districts, usual_signatures), options, cluster_numbers)
   }
 
   claim if succeeds { numbers_match(cluster_numbers, result) }
@@ -122,7 +130,8 @@ export fn find_clusters(
   region = checked_region(districts, usual_signatures, cluster_numbers.size)
   check_options(options)
   check_somebody_fits(region, options.population_limit)
-  findings = scan(region, options)
+  parts = scan(region, options)
+  findings = if join_touching { join_parts(region, parts, options.population_limit) } else { parts }
   cluster_numbers.copy_from(findings.numbers)
 
   // The claims name the region by its input. Without these steps, their search is long.

@@ -56,6 +56,7 @@ fn office_scan(
   sample: Sample,
   population_limit: Int,
   least_excess: Int = 0,
+  join_touching: Bool = false,
 ) -> (List<Int>, List<Cluster>) {
   options = Options {
     population_limit,
@@ -66,7 +67,7 @@ fn office_scan(
   }
 
   var numbers = List.filled(sample.populations.size, -1)
-  clusters = find_clusters(sample.districts(), options, edit numbers, sample.usual)
+  clusters = find_clusters(sample.districts(), options, edit numbers, sample.usual, join_touching)
   (numbers, clusters)
 }
 
@@ -293,6 +294,107 @@ test "asking for more doesn't make a group look less like chance" {
 
   choosy = Options { ..options, least_excess: each(50, 200) }
   expect find_clusters(sample.districts(), choosy, edit numbers) == [hamlet]
+}
+
+// A cluster's population, signatures, expected signatures and score.
+fn figures(cluster: Cluster) -> (Int, Int, Text, Text) {
+  (
+    cluster.population,
+    cluster.signatures,
+    cluster.expected_signatures.to_fixed(2),
+    cluster.score.to_fixed(2),
+  )
+}
+
+test "parts that touch are one cluster, with the score and p-value of the stronger" {
+  sample = row([1_000, 210, 20, 20, 20, 20, 20, 20], [1_000; 8])
+  (apart, parts) = office_scan(sample, 20_000)
+  expect apart == [1, 2, 0, 0, 0, 0, 0, 0] and scores(parts) == ["1378.36", "6.14"]
+  expect parts.map(each => each.p_value) == [0.001, 0.007]
+
+  (together, joined) = office_scan(sample, 20_000, join_touching: true)
+  expect together == [1, 1, 0, 0, 0, 0, 0, 0]
+  expect joined.map(figures) == [(2_000, 1_210, "332.50", "1378.36")]
+  expect joined[0].p_value == 0.001
+}
+
+test "a part that touches no other changes only its number" {
+  sample = row([1_000, 270, 20, 20, 20, 20, 20, 20, 20, 250], [1_000; 10])
+  (apart, parts) = office_scan(sample, 20_000)
+  expect apart == [1, 2, 0, 0, 0, 0, 0, 0, 0, 3]
+
+  (together, joined) = office_scan(sample, 20_000, join_touching: true)
+  expect together == [1, 1, 0, 0, 0, 0, 0, 0, 0, 2]
+  expect figures(joined[1]) == (1_000, 250, "166.00", "20.78") and joined[1] == parts[2]
+}
+
+test "joined clusters come in the order of their strongest parts" {
+  sample = row([1_000, 270, 20, 20, 20, 20, 20, 20, 20, 350], [1_000; 10])
+  expect office_scan(sample, 20_000).0 == [1, 3, 0, 0, 0, 0, 0, 0, 0, 2]
+  expect office_scan(sample, 20_000, join_touching: true).0 == [1, 1, 0, 0, 0, 0, 0, 0, 0, 2]
+}
+
+test "a weak part links two stronger ones" {
+  sample =
+    row([300, 1_000, 200, 50, 50, 50], [1_000; 6]).with_usual([10, 3_000, 10, 2_000, 2_000, 2_000])
+  expect office_scan(sample, 20_000).0 == [1, 3, 2, 0, 0, 0]
+
+  (together, joined) = office_scan(sample, 20_000, join_touching: true)
+  expect together == [1, 1, 1, 0, 0, 0]
+  expect joined.map(figures) == [(3_000, 1_500, "552.44", "1260.55")]
+}
+
+test "each district of a joined cluster but the first borders an earlier one" {
+  sample =
+    row([900, 400, 1_000, 50, 50, 50], [1_000; 6]).with_usual([10, 600, 2_900, 2_000, 2_000, 2_000])
+  (apart, parts) = office_scan(sample, 20_000)
+  expect apart == [1, 2, 2, 0, 0, 0] and parts[1].districts == [2, 1]
+
+  (_, joined) = office_scan(sample, 20_000, join_touching: true)
+  expect joined.map(figures) == [(3_000, 2_300, "904.26", "4562.45")]
+  expect joined[0].districts == [0, 1, 2]
+}
+
+fn rail_line() -> Sample {
+  grid([50, 50, 50, 50, 50, 400, 300, 380, 350, 320, 50, 50, 50, 50, 50], [1_000; 15], 5)
+}
+
+test "a long, thin area is one cluster" {
+  expect office_scan(rail_line(), 20_000, least_excess: 100).0
+    == [0, 0, 0, 0, 0, 1, 5, 2, 3, 4, 0, 0, 0, 0, 0]
+
+  (together, joined) = office_scan(rail_line(), 20_000, least_excess: 100, join_touching: true)
+  expect together == [0, 0, 0, 0, 0, 1, 1, 1, 1, 1, 0, 0, 0, 0, 0]
+  expect joined.map(figures) == [(5_000, 1_750, "750.00", "157.84")]
+}
+
+test "a long, thin area that's over the limit is several clusters that fit" {
+  (numbers, clusters) = office_scan(rail_line(), 3_000, least_excess: 100, join_touching: true)
+  expect numbers == [0, 0, 0, 0, 0, 1, 1, 1, 2, 2, 0, 0, 0, 0, 0]
+  expect clusters.map(cluster => cluster.population) == [3_000, 2_000]
+}
+
+test "parts with an unmarked district between them don't touch" {
+  sample = row([400, 200, 390, 70, 70, 70], [1_000; 6])
+  apart = office_scan(sample, 20_000, least_excess: 75)
+  expect apart.0 == [1, 0, 2, 0, 0, 0]
+  expect office_scan(sample, 20_000, least_excess: 75, join_touching: true) == apart
+}
+
+test "parts that meet only at a corner don't touch" {
+  sample = grid([400, 20, 20, 20, 300, 20, 20, 20, 20], [1_000; 9], 3)
+  expect office_scan(sample, 20_000, least_excess: 200, join_touching: each(false, true)).0
+    == [1, 0, 0, 0, 2, 0, 0, 0, 0]
+}
+
+test "there may be nothing to join" {
+  expect office_scan(row([100; 4], [1_000; 4]), 20_000, join_touching: true) == ([0; 4], [])
+  expect office_scan(row([], []), 20_000, join_touching: true) == ([], [])
+}
+
+test "joining changes no refusal" {
+  expect office_scan(rail_line(), 999, join_touching: true) fails :nobody_fits
+  expect office_scan(rail_line(), 0, join_touching: true) fails :bad_population_limit
 }
 
 // Expects a refusal just when the map has people, and the plain scan would look at none of them.

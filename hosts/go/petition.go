@@ -47,6 +47,11 @@ type Options struct {
 	// LeastExcess is a percentage from 0 to 1,000,000. With 50, a cluster needs at least 50% more
 	// signatures than expected. It doesn't change any group's score or p-value.
 	LeastExcess int
+
+	// JoinTouching reports clusters that touch as one, as far as PopulationLimit allows. The same
+	// districts are marked. Only the parts were tested, so a joined cluster has the Score and PValue
+	// of its strongest part.
+	JoinTouching bool
 }
 
 // A Cluster is a connected group of districts with more signatures than expected.
@@ -107,9 +112,10 @@ func FindClusters(districts Districts, options Options, numbers []int64) ([]Clus
 		size: C.size_t(len(numbers)),
 	}
 	usualSignatures := call.lendNumbers(districts.UsualSignatures)
+	joinTouching := C.bool(options.JoinTouching)
 	var result C.petition_ClusterListOrProblem
 	status := C.petition_try_find_clusters(
-		call.heap, call.lend(districts), &settings, output, usualSignatures, &result)
+		call.heap, call.lend(districts), &settings, output, usualSignatures, joinTouching, &result)
 	if status != C.petition_RETURNED {
 		return nil, call.stopped()
 	}

@@ -176,6 +176,27 @@ func TestTheLeastExcessReachesTheScan(t *testing.T) {
 	}
 }
 
+func TestClustersAreJoinedOnlyIfThatIsAskedFor(t *testing.T) {
+	districts := grid(8, 1, 20, 1000)
+	districts.Signatures[0], districts.Signatures[1] = 1000, 210
+	options := Options{PopulationLimit: 20_000, Reallocations: 999, Significance: 0.01, Seed: 1}
+	numbers := make([]int64, 8)
+	parts, err := FindClusters(districts, options, numbers)
+	if err != nil || !slices.Equal(numbers, []int64{1, 2, 0, 0, 0, 0, 0, 0}) {
+		t.Fatalf("got %v, numbered %v", err, numbers)
+	}
+
+	options.JoinTouching = true
+	joined, err := FindClusters(districts, options, numbers)
+	if err != nil || !slices.Equal(numbers, []int64{1, 1, 0, 0, 0, 0, 0, 0}) {
+		t.Fatalf("got %v, numbered %v", err, numbers)
+	}
+	want := []Cluster{{[]int64{0, 1}, 2000, 1210, 332.5, parts[0].Score, 0.001}}
+	if !reflect.DeepEqual(joined, want) {
+		t.Errorf("got %v, want %v", joined, want)
+	}
+}
+
 func TestUsualSignaturesReachTheScanAndAreNotChanged(t *testing.T) {
 	districts := grid(2, 1, 2, 1000)
 	districts.UsualSignatures = []int64{0, 3}
