@@ -1,5 +1,5 @@
 import random
-import ./src/plain { has_plain_excess, plain_groups, plain_scores }
+import ./src/plain { has_plain_excess, plain_chains, plain_groups, plain_scores, plain_touch }
 import ./src/reallocation { reallocate }
 import ./src/samples { Sample, Sketch, grid, row }
 
@@ -571,4 +571,97 @@ test "the answer is a plain scan's, with several batches and a significance that
   options = Options { population_limit: 450, reallocations: 299, significance: 1.0, seed: 8 }
   all = expect_plain_answer(sample, options)
   expect 0 < expect_plain_answer(sample, Options { ..options, significance: 0.5 }) < all
+}
+
+// Checks every field of every joined cluster against the parts and the caller's arrays. Returns how
+// many chains of several parts fit the limit, and how many don't.
+fn expect_plain_joining(sample: Sample, options: Options) -> (Int, Int) {
+  var apart = List.filled(sample.populations.size, -1), numbers = copy apart
+  parts = clusters_unless_refused(sample, options, edit apart) else return (0, 0)
+  joined = find_clusters(sample.districts(), options, edit numbers, sample.usual, true)
+  expect numbers.map(number => number == 0) == apart.map(number => number == 0)
+
+  var last_strongest = 0
+  for at, cluster in joined {
+    group = cluster.districts
+    expect numbers.count(number => number == at + 1) == group.size
+    expect Set.of(group).size == group.size and group.all(district => numbers[district] == at + 1)
+    for size in 1..group.size { expect plain_touch(sample, group[..size], [group[size]]) }
+
+    plain = plain_scores(sample, [group], sample.signatures)[0]
+    expect (cluster.population, cluster.signatures, cluster.expected_signatures)
+      == (plain.population, plain.signatures, plain.expected)
+    expect plain.population <= options.population_limit
+    expect has_plain_excess(sample, plain, options.least_excess)
+
+    strongest = group.map(district => apart[district]).min() else panic("it has no districts")
+    expect strongest > last_strongest
+    expect (cluster.score, cluster.p_value)
+      == (parts[strongest - 1].score, parts[strongest - 1].p_value)
+    last_strongest = strongest
+
+    for earlier in joined[..at].filter(other => plain_touch(sample, other.districts, group)) {
+      expect earlier.population + cluster.population > options.population_limit
+    }
+  }
+
+  for each in parts {
+    expect Set.of(each.districts.map(district => numbers[district])).size == 1
+  }
+
+  var fitting = 0, too_large = 0
+  for chain in plain_chains(sample, parts.map(each => each.districts)) {
+    first = parts[chain[0]]
+    cluster = joined[numbers[first.districts[0]] - 1]
+    if chain.size == 1 {
+      expect cluster == first
+    } else if chain.sum(at => parts[at].population) <= options.population_limit {
+      expect cluster.districts.sorted() == chain.flat_map(at => parts[at].districts).sorted()
+      fitting += 1
+    } else {
+      too_large += 1
+    }
+  }
+
+  (fitting, too_large)
+}
+
+test "joining is a plain joining, on maps of any shape" (
+  sketch: Sketch,
+  given: List<u8>,
+  percent: u8,
+  limit: u16,
+) {
+  options = Options {
+    population_limit: Int(limit) + 1,
+    reallocations: 1,
+    significance: 1.0,
+    seed: 1,
+    least_excess: each(0, Int(percent)),
+  }
+
+  _ = expect_plain_joining(sketch.sample().with_usual_from(each<List<u8>>([], given)), options)
+}
+
+test "joining is a plain joining, on grids with empty land and many chains" {
+  set_time_limit(120s)
+  var rng = random.new(4), fitting = 0, too_large = 0
+  for seed in 0..300 {
+    populations: List<Int> = List.filled_by(36, _ => min(rng.below(3), 1) * (1 + rng.below(20)))
+    signatures: List<Int> = populations.map(people => rng.below(people + 1))
+    given = List.filled_by(36 * rng.below(2), _ => u8(rng.below(30)))
+    options = Options {
+      population_limit: 1 + rng.below(100),
+      reallocations: 4,
+      significance: 1.0,
+      seed: u64(seed),
+      least_excess: rng.below(60),
+    }
+
+    chains = expect_plain_joining(grid(signatures, populations, 6).with_usual_from(given), options)
+    fitting += chains.0
+    too_large += chains.1
+  }
+
+  expect fitting > 100 and too_large > 50
 }

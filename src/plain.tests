@@ -87,3 +87,20 @@ pub fn has_plain_excess(sample: Sample, group: Scored, percent: Int) -> Bool {
   expected = i128(sample.signatures.sum()) * i128(group.usual)
   (seen - expected) * 100 >= expected * i128(percent)
 }
+
+pub fn plain_touch(sample: Sample, first: [Int], second: [Int]) -> Bool {
+  first.any(a => second.any(b => are_neighbors(sample, a, b)))
+}
+
+// Sorts the parts into chains, whatever their population. A chain has its parts' positions in
+// order, and the chains are in the order of their first parts.
+pub fn plain_chains(sample: Sample, parts: [List<Int>]) -> List<List<Int>> {
+  var chains = List<List<Int>>()
+  for at, districts in parts {
+    touched = chains.filter(chain => chain.any(each => plain_touch(sample, parts[each], districts)))
+    chains.retain(chain => not touched.has(chain))
+    chains.push((touched.flatten() + [at]).sorted())
+  }
+
+  chains.sorted()
+}
