@@ -412,6 +412,88 @@ func TestALargePetitionFloodsTheMapUnlessBothAreGiven(t *testing.T) {
 	}
 }
 
+// findBothWays returns the clusters without joining and with it. It checks that both mark the same
+// districts, and that the joined ones are within the limit.
+func findBothWays(t *testing.T, districts Districts, options Options) (parts, joined []Cluster) {
+	t.Helper()
+	apart, together := make([]int64, len(districts.Populations)), make([]int64, len(districts.Populations))
+	parts, err := FindClusters(districts, options, apart)
+	if err != nil {
+		t.Fatal(err)
+	}
+	options.JoinTouching = true
+	joined, err = FindClusters(districts, options, together)
+	if err != nil {
+		t.Fatal(err)
+	}
+
+	for district := range apart {
+		if (apart[district] == 0) != (together[district] == 0) {
+			t.Fatalf("district %d went from %d to %d", district, apart[district], together[district])
+		}
+	}
+	for at, cluster := range joined {
+		if cluster.Population > options.PopulationLimit {
+			t.Fatalf("cluster %d has %d people", at+1, cluster.Population)
+		}
+	}
+	return parts, joined
+}
+
+func TestARailLineIsOneClusterIfItFitsTheLimit(t *testing.T) {
+	// 650 districts have about 100,000 signatures, and 20 in a row sign at twice the rate.
+	districts := grid(26, 25, 0, 100_000)
+	var line []int64
+	random := rand.New(rand.NewSource(1))
+	for district := range int64(650) {
+		mean := 150.0
+		if 315 <= district && district < 335 {
+			mean *= 2
+			line = append(line, district)
+		}
+		districts.Signatures[district] = int64(mean + math.Sqrt(mean)*random.NormFloat64())
+	}
+
+	options := Options{PopulationLimit: 2_500_000, Reallocations: 999, Significance: 0.01, Seed: 1, LeastExcess: 65}
+	parts, joined := findBothWays(t, districts, options)
+	if len(parts) < 9 || len(joined) != 1 {
+		t.Fatalf("%d parts became %d clusters", len(parts), len(joined))
+	}
+	slices.Sort(joined[0].Districts)
+
+	// Five of the parts have a weak district from beside the line, so the chain just fits the limit.
+	if want := append([]int64{290, 296, 299, 304, 307}, line...); !slices.Equal(joined[0].Districts, want) {
+		t.Errorf("got %v, want %v", joined[0].Districts, want)
+	}
+
+	options.PopulationLimit--
+	if _, joined := findBothWays(t, districts, options); len(joined) != 2 {
+		t.Errorf("got %v, want two clusters", joined)
+	}
+}
+
+func TestAWholeCountryWithThousandsOfPartsIsJoined(t *testing.T) {
+	// Every third row is strong, and the least excess cuts each of those into short pieces.
+	const width, height = 200, 175
+	districts := noisyGrid(width, height, 150)
+	for district := range districts.Signatures {
+		if district/width%3 == 0 {
+			districts.Signatures[district] += 600
+		}
+	}
+
+	options := Options{PopulationLimit: width * 1500, Reallocations: 99, Significance: 0.01, Seed: 1, LeastExcess: 90}
+	parts, joined := findBothWays(t, districts, options)
+	if len(parts) < 5000 || len(joined) != 59 {
+		t.Fatalf("%d parts became %d clusters", len(parts), len(joined))
+	}
+	for at, cluster := range joined {
+		if len(cluster.Districts) != width {
+			t.Errorf("cluster %d has %d districts, want a whole row", at+1, len(cluster.Districts))
+		}
+	}
+}
+
 // countryWithEmptyLand has 35,000 districts, and about this share of them are empty. The others
 // have 1,000 to 3,000 people, of whom about 5% signed.
 func countryWithEmptyLand(share float64) Districts {
