@@ -131,7 +131,7 @@ export fn find_clusters(
   check_options(options)
   check_somebody_fits(region, options.population_limit)
   parts = scan(region, options)
-  findings = if join_touching { join_parts(region, parts, options.population_limit) } else { parts }
+  findings = if join_touching { join_parts(region, options, parts) } else { parts }
   cluster_numbers.copy_from(findings.numbers)
 
   // The claims name the region by its input. Without these steps, their search is long.

@@ -4,17 +4,62 @@
 // A joined cluster is held to the same rules as any other: it stays within the population limit,
 // and never steps from one empty district to another.
 
-import ./clusters { Cluster, Findings, assign }
-import ./region { Region }
-import ./score { expected_signatures }
+part proofs/joining
+
+import ./clusters { Cluster, Findings, Options, assign, numbers_match }
+import ./growth { is_connected }
+import ./region { Region, borders_go_both_ways }
+import ./score { expected_signatures, has_excess, is_above_average }
+import ./totals { counts_each_once, has_no_repeats, total_of }
+
+// Each cluster is what a reported one has to be, and the numbers say just what the clusters do.
+pub spec fn are_sound(region: Region, options: Options, findings: Findings) -> Bool {
+  findings.numbers.size == region.size()
+    and numbers_match(findings.numbers, findings.clusters)
+    and every cluster in findings.clusters { cluster.is_sound(region, options) }
+}
+
+// Just the same districts have a number.
+pub spec fn marks_the_same(apart: [Int], together: [Int]) -> Bool {
+  apart.size == together.size
+    and every district, number in apart { (number == 0) == (together[district] == 0) }
+}
+
+// Two districts that had the same number still do.
+pub spec fn splits_no_part(apart: [Int], together: [Int]) -> Bool {
+  apart.size == together.size and every a in 0..apart.size {
+    every b in 0..apart.size {
+      if apart[a] == apart[b] { together[a] == together[b] }
+    }
+  }
+}
+
+// The two are neighbors, and one of them has people.
+spec fn touches(region: Region, a: Int, b: Int) -> Bool {
+  0 <= a < region.size()
+    and region.neighbors[a].has(b)
+    and (region.populations[a] > 0 or region.populations[b] > 0)
+}
 
 // Each part that no stronger one has taken in starts a cluster.
-pub fn join_parts(region: Region, parts: Findings, population_limit: Int) -> Findings {
+pub fn join_parts(region: Region, options: Options, parts: Findings) -> Findings {
+  proved require are_sound(region, options, parts)
+  claim are_sound(region, options, result)
+  claim marks_the_same(parts.numbers, result.numbers)
+  claim splits_no_part(parts.numbers, result.numbers)
+
   var clusters = List<Cluster>(), numbers = List.filled(region.size(), 0)
-  for strongest in parts.clusters {
+  for at, strongest in parts.clusters {
+    invariant numbers.size == region.size() and numbers_match(numbers, clusters)
+    invariant every cluster in clusters { cluster.is_sound(region, options) }
+    invariant splits_no_part(parts.numbers, numbers)
+    invariant every district, number in parts.numbers {
+      if number <= at { (number == 0) == (numbers[district] == 0) }
+    }
+
     if numbers[strongest.districts[0]] != 0 { continue }
 
-    districts = gather(region, parts, population_limit, strongest, edit numbers, clusters.size + 1)
+    districts = gather(region, options, parts, strongest, edit numbers, clusters.size + 1)
     clusters.push(with_districts(region, strongest, districts))
   }
 
@@ -25,25 +70,47 @@ pub fn join_parts(region: Region, parts: Findings, population_limit: Int) -> Fin
 // returns them. It takes the nearest first, and passes over any that has a number or doesn't fit.
 fn gather(
   region: Region,
+  options: Options,
   parts: Findings,
-  population_limit: Int,
   strongest: Cluster,
   edit numbers: [Int],
   number: Int,
 ) -> List<Int> {
+  proved require are_sound(region, options, parts) and splits_no_part(parts.numbers, numbers)
+  proved require any each in parts.clusters { identical(each, strongest) }
+  proved require number > 0 and every district in strongest.districts { numbers.get(district) == 0 }
+  claim is_sound_group(region, options, result) and strongest.districts.is_prefix_of(result)
+  claim is_gathered(parts.numbers, old numbers, numbers, result, number)
+  claim splits_no_part(parts.numbers, numbers)
+
   var members = copy strongest.districts, population = strongest.population, next = 0
   assign(edit numbers, members, number)
   while next < members.size {
+    invariant is_sound_group(region, options, members) and strongest.districts.is_prefix_of(members)
+    invariant population == total_of(region.populations, members)
+    invariant is_gathered(parts.numbers, old numbers, numbers, members, number)
+    invariant splits_no_part(parts.numbers, numbers)
+
     member = members[next]
     for neighbor in region.neighbors[member] {
+      invariant is_sound_group(region, options, members)
+        and strongest.districts.is_prefix_of(members)
+      invariant population == total_of(region.populations, members)
+      invariant is_gathered(parts.numbers, old numbers, numbers, members, number)
+      invariant splits_no_part(parts.numbers, numbers)
+      invariant members.get(next) == member
+
       if parts.numbers[neighbor] == 0 or numbers[neighbor] != 0 { continue }
       if is_empty_land(region, member, neighbor) { continue }
 
       touched = parts.clusters[parts.numbers[neighbor] - 1]
-      if touched.population > population_limit - population { continue }
+      if touched.population > options.population_limit - population { continue }
 
-      assign(edit numbers, touched.districts, number)
-      members.extend(listed_from(region, touched.districts, neighbor))
+      added = listed_from(region, touched.districts, neighbor)
+      proof relisting_keeps_it_sound(region, options, touched, added)
+      proof touching_groups_are_sound(region, options, members, next, added)
+      assign(edit numbers, added, number)
+      members.extend(added)
       population += touched.population
     }
 
@@ -56,11 +123,44 @@ fn gather(
 // Lists a connected group again, so that it begins at `entry` and each other district borders an
 // earlier one. A part's own list begins at its center, which needn't be where it's touched.
 fn listed_from(region: Region, group: [Int], entry: Int) -> List<Int> {
+  proved require is_connected(region, group) and group.has(entry)
+  claim result.first() == entry and is_connected(region, result) and has_no_repeats(result)
+  claim have_same_districts(result, group)
+
   var listed: List<Int> = [entry], unlisted = Set.of(group), next = 0
   unlisted.swap_remove(entry)
   while next < listed.size {
+    invariant listed.first() == entry and is_connected(region, listed) and has_no_repeats(listed)
+    invariant every district in listed { group.has(district) }
+    invariant every district: Int {
+      unlisted.has(district) == (group.has(district) and not listed.has(district))
+    }
+
+    invariant every done in listed[..next] {
+      every other in region.neighbors[done] {
+        not (touches(region, done, other) and unlisted.has(other))
+      }
+    }
+
     member = listed[next]
-    for neighbor in region.neighbors[member] {
+    for at, neighbor in region.neighbors[member] {
+      invariant listed.first() == entry and is_connected(region, listed) and has_no_repeats(listed)
+      invariant every district in listed { group.has(district) }
+      invariant every district: Int {
+        unlisted.has(district) == (group.has(district) and not listed.has(district))
+      }
+
+      invariant listed.get(next) == member
+      invariant every done in listed[..next] {
+        every other in region.neighbors[done] {
+          not (touches(region, done, other) and unlisted.has(other))
+        }
+      }
+
+      invariant every other in region.neighbors[member][..at] {
+        not (touches(region, member, other) and unlisted.has(other))
+      }
+
       if is_empty_land(region, member, neighbor) { continue }
       if unlisted.swap_remove(neighbor) { listed.push(neighbor) }
     }
@@ -68,6 +168,7 @@ fn listed_from(region: Region, group: [Int], entry: Int) -> List<Int> {
     next += 1
   }
 
+  proof all_or_none_are_reached(region, group, listed)
   listed
 }
 

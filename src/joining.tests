@@ -16,7 +16,7 @@ fn scan_and_join(
   }
 
   parts = scan(sample.region(), options)
-  (parts, join_parts(sample.region(), parts, population_limit))
+  (parts, join_parts(sample.region(), options, parts))
 }
 
 fn lists(findings: Findings) -> List<List<Int>> {

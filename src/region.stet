@@ -137,6 +137,7 @@ pub type Region {
     is_rising(others)
       and every other in others { 0 <= other < @neighbors.size and other != district }
   }
+  claim is_two_way(@neighbors)
 
 pub fn Region.size(self) -> Size { @populations.size }
 
@@ -273,6 +274,8 @@ fn checked_borders(districts: Districts) -> List<List<Int>> fails DistrictsProbl
 }
 
 spec fn is_two_way(neighbors: [List<Int>]) -> Bool {
+  opaque
+
   every district, others in neighbors {
     every other in others {
       0 <= other < neighbors.size and neighbors[other].has(district)
@@ -306,6 +309,11 @@ fn check_both_ways(neighbors: [List<Int>]) fails DistrictsProblem {
       }
     }
   }
+}
+
+pub proof fn borders_go_both_ways(region: Region, district: Int, other: Int) {
+  require 0 <= district < region.size(), region.neighbors[district].has(other)
+  claim region.neighbors[other].has(district)
 }
 
 // The order of a neighbor list, a repeat in it, and a district that lists itself make no difference

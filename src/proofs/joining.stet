@@ -1,0 +1,102 @@
+// Why parts that touch make a sound cluster.
+
+part of joining
+
+spec fn have_same_districts(a: [Int], b: [Int]) -> Bool {
+  (every district in a { b.has(district) }) and every district in b { a.has(district) }
+}
+
+// What a sound cluster's districts are, whatever its other fields.
+spec fn is_sound_group(region: Region, options: Options, group: [Int]) -> Bool {
+  opaque
+
+  signatures = total_of(region.signatures, group)
+  usual = total_of(region.usual, group)
+  group.size > 0
+    and is_connected(region, group)
+    and has_no_repeats(group)
+    and total_of(region.populations, group) <= options.population_limit
+    and is_above_average(region, signatures, usual)
+    and has_excess(region, signatures, usual, options.least_excess)
+}
+
+// The members are in parts and had no number. Now they have this one, and nothing else has changed.
+spec fn is_gathered(
+  apart: [Int],
+  before: [Int],
+  after: [Int],
+  members: [Int],
+  number: Int,
+) -> Bool {
+  apart.size == after.size
+    and before.size == after.size
+    and (every district in members {
+      0 <= district < after.size and apart[district] != 0 and before[district] == 0
+    })
+    and every district, now in after {
+      now == if members.has(district) { number } else { before[district] }
+    }
+}
+
+// A walk that never stops inside a connected group reaches all of it, wherever it began.
+proof fn all_or_none_are_reached(region: Region, group: [Int], reached: [Int]) {
+  require is_connected(region, group)
+  require every a in group {
+    every b in group {
+      if reached.has(a) and touches(region, a, b) { reached.has(b) }
+    }
+  }
+
+  claim every district in group { reached.has(district) == reached.has(group[0]) }
+
+  if group.size > 1 {
+    rest = group[..group.size - 1]
+    last = group[group.size - 1]
+    all_or_none_are_reached(region, rest, reached)
+    if rest.first_where(district => touches(region, district, last)) is some(earlier) {
+      borders_go_both_ways(region, earlier, last)
+    }
+  }
+}
+
+proof fn order_changes_no_total(counts: [Int], a: [Int], b: [Int]) {
+  require has_no_repeats(a), has_no_repeats(b), have_same_districts(a, b)
+  require every district in a { 0 <= district < counts.size }
+  claim total_of(counts, a) == total_of(counts, b)
+
+  counts_each_once(counts, a)
+  counts_each_once(counts, b)
+}
+
+proof fn relisting_keeps_it_sound(
+  region: Region,
+  options: Options,
+  cluster: Cluster,
+  group: [Int],
+) {
+  require cluster.is_sound(region, options), have_same_districts(group, cluster.districts)
+  require is_connected(region, group), has_no_repeats(group)
+  claim is_sound_group(region, options, group)
+  claim total_of(region.populations, group) == cluster.population
+
+  order_changes_no_total(region.populations, group, cluster.districts)
+  order_changes_no_total(region.signatures, group, cluster.districts)
+  order_changes_no_total(region.usual, group, cluster.districts)
+}
+
+// If two groups each have the least excess, then so do both together.
+proof fn touching_groups_are_sound(region: Region, options: Options, a: [Int], at: Int, b: [Int]) {
+  require is_sound_group(region, options, a), is_sound_group(region, options, b)
+  require 0 <= at < a.size,
+    touches(region, a[at], b[0]),
+    every district in b { not a.has(district) }
+  require total_of(region.populations, a) + total_of(region.populations, b)
+    <= options.population_limit
+  claim is_sound_group(region, options, a + b)
+
+  prove is_connected(region, a + b)
+  prove has_no_repeats(a + b)
+  prove total_of(region.signatures, a + b)
+    == total_of(region.signatures, a) + total_of(region.signatures, b)
+  prove total_of(region.usual, a + b) == total_of(region.usual, a) + total_of(region.usual, b)
+}
