@@ -5,7 +5,7 @@ import ./src/clusters {
   misses_no_strong_district, numbers_match, scan, yields_only_to_stronger,
 }
 import ./src/growth { growth_from }
-import ./src/joining { join_parts }
+import ./src/joining { join_parts, joins_all_that_fit }
 import ./src/region { Districts, DistrictsProblem, Region, are_valid_usual, counted_usual }
 import ./src/score { is_ceiling_safe, max_least_excess }
 import ./src/smoothing { is_smoothed, neighborhood_is_the_callers, smoothed_rate }
@@ -114,6 +114,14 @@ export fn find_clusters(
 
   claim if succeeds and is_ceiling_safe(Region(districts, usual_signatures)) {
     misses_no_strong_district(Region(districts, usual_signatures), options, cluster_numbers)
+  }
+
+  // proved.stet says how joined clusters follow from their parts.
+  claim if succeeds and join_touching {
+    joins_all_that_fit(Region(districts, usual_signatures), options, result)
+      and every cluster in result {
+        cluster.has_its_share_expected(Region(districts, usual_signatures))
+      }
   }
 
   claim if succeeds { numbers_match(cluster_numbers, result) }

@@ -73,16 +73,21 @@ spec fn Cluster.is_measured(self, region: Region, options: Options) -> Bool {
 
   first = @districts.first() else return false
   value = group_score(region, region.signatures, @districts) else return false
-  usual = Count.of(total_of(region.usual, @districts)) else return false
   @districts.is_prefix_of(growth_from(region, first, options.population_limit))
     and identical(@score, value)
-    and identical(
-      @expected_signatures,
-      F64(region.total_signatures) * F64(usual) / F64(region.total_usual),
-    )
+    and @has_its_share_expected(region)
     and (any as_strong in 0..=options.reallocations {
       identical(@p_value, share_of_maps(as_strong, options.reallocations))
     })
+}
+
+// What's expected is the petition's total, times its districts' share of the usual signatures.
+pub spec fn Cluster.has_its_share_expected(self, region: Region) -> Bool {
+  usual = Count.of(total_of(region.usual, @districts)) else return false
+  identical(
+    @expected_signatures,
+    F64(region.total_signatures) * F64(usual) / F64(region.total_usual),
+  )
 }
 
 pub spec fn have_exact_p_values(region: Region, options: Options, clusters: [Cluster]) -> Bool {

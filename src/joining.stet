@@ -34,6 +34,51 @@ pub spec fn splits_no_part(apart: [Int], together: [Int]) -> Bool {
   }
 }
 
+// Each cluster begins with its strongest part and has that one's score and p-value, and they come
+// in the order of those parts.
+pub spec fn follow_their_strongest(parts: Findings, clusters: [Cluster]) -> Bool {
+  opaque
+
+  every at, cluster in clusters {
+    is_led_by_its_strongest(parts, cluster) and every earlier in 0..at {
+      first_part(parts, clusters[earlier]) < first_part(parts, cluster)
+    }
+  }
+}
+
+spec fn is_led_by_its_strongest(parts: Findings, cluster: Cluster) -> Bool {
+  first = first_part(parts, cluster)
+  strongest = parts.clusters.get(first - 1) else return false
+  strongest.districts.is_prefix_of(cluster.districts)
+    and identical(cluster.score, strongest.score)
+    and identical(cluster.p_value, strongest.p_value)
+    and every district in cluster.districts { (parts.numbers.get(district) else 0) >= first }
+}
+
+// The number of the part that the cluster's first district is in.
+spec fn first_part(parts: Findings, cluster: Cluster) -> Int {
+  parts.numbers.get(cluster.districts.first() else -1) else 0
+}
+
+// Two clusters touch only if together they'd break the population limit.
+pub spec fn joins_all_that_fit(region: Region, options: Options, clusters: [Cluster]) -> Bool {
+  opaque
+
+  every at, cluster in clusters {
+    every earlier in 0..at {
+      if groups_touch(region, clusters[earlier].districts, cluster.districts) {
+        clusters[earlier].population + cluster.population > options.population_limit
+      }
+    }
+  }
+}
+
+spec fn groups_touch(region: Region, first: [Int], second: [Int]) -> Bool {
+  any a in first {
+    any b in second { touches(region, a, b) }
+  }
+}
+
 // The two are neighbors, and one of them has people.
 spec fn touches(region: Region, a: Int, b: Int) -> Bool {
   0 <= a < region.size()
@@ -47,6 +92,9 @@ pub fn join_parts(region: Region, options: Options, parts: Findings) -> Findings
   claim are_sound(region, options, result)
   claim marks_the_same(parts.numbers, result.numbers)
   claim splits_no_part(parts.numbers, result.numbers)
+  claim follow_their_strongest(parts, result.clusters)
+  claim joins_all_that_fit(region, options, result.clusters)
+  claim every cluster in result.clusters { cluster.has_its_share_expected(region) }
 
   var clusters = List<Cluster>(), numbers = List.filled(region.size(), 0)
   for at, strongest in parts.clusters {
@@ -57,10 +105,24 @@ pub fn join_parts(region: Region, options: Options, parts: Findings) -> Findings
       if number <= at { (number == 0) == (numbers[district] == 0) }
     }
 
+    invariant follow_their_strongest(parts, clusters)
+    invariant every cluster in clusters { first_part(parts, cluster) <= at }
+    invariant every cluster in clusters { cluster.has_its_share_expected(region) }
+    invariant joins_all_that_fit(region, options, clusters)
+    invariant every cluster in clusters {
+      is_full(region, options, parts, numbers, cluster.districts)
+    }
+
     if numbers[strongest.districts[0]] != 0 { continue }
 
+    spec before = numbers
     districts = gather(region, options, parts, strongest, edit numbers, clusters.size + 1)
-    clusters.push(with_districts(region, strongest, districts))
+    cluster = with_districts(region, strongest, districts)
+    prove cluster.is_sound(region, options)
+    prove first_part(parts, cluster) == at + 1
+    prove is_led_by_its_strongest(parts, cluster)
+    proof one_more_is_joined(region, options, parts, before, numbers, clusters, cluster)
+    clusters.push(cluster)
   }
 
   Findings { clusters, numbers }
@@ -82,6 +144,7 @@ fn gather(
   claim is_sound_group(region, options, result) and strongest.districts.is_prefix_of(result)
   claim is_gathered(parts.numbers, old numbers, numbers, result, number)
   claim splits_no_part(parts.numbers, numbers)
+  claim is_full(region, options, parts, numbers, result)
 
   var members = copy strongest.districts, population = strongest.population, next = 0
   assign(edit numbers, members, number)
@@ -90,15 +153,31 @@ fn gather(
     invariant population == total_of(region.populations, members)
     invariant is_gathered(parts.numbers, old numbers, numbers, members, number)
     invariant splits_no_part(parts.numbers, numbers)
+    invariant every done in members[..next] {
+      has_no_room_for(region, options, parts, numbers, population, done, region.neighbors[done])
+    }
 
     member = members[next]
-    for neighbor in region.neighbors[member] {
+    for at, neighbor in region.neighbors[member] {
       invariant is_sound_group(region, options, members)
         and strongest.districts.is_prefix_of(members)
       invariant population == total_of(region.populations, members)
       invariant is_gathered(parts.numbers, old numbers, numbers, members, number)
       invariant splits_no_part(parts.numbers, numbers)
       invariant members.get(next) == member
+      invariant every done in members[..next] {
+        has_no_room_for(region, options, parts, numbers, population, done, region.neighbors[done])
+      }
+
+      invariant has_no_room_for(
+        region,
+        options,
+        parts,
+        numbers,
+        population,
+        member,
+        region.neighbors[member][..at],
+      )
 
       if parts.numbers[neighbor] == 0 or numbers[neighbor] != 0 { continue }
       if is_empty_land(region, member, neighbor) { continue }
@@ -178,6 +257,12 @@ fn is_empty_land(region: Region, a: Int, b: Int) -> Bool {
 
 // Only the parts were tested against chance, so the score and the p-value stay the strongest's.
 fn with_districts(region: Region, strongest: Cluster, take districts: List<Int>) -> Cluster {
+  proved require is_connected(region, districts) and total_of(region.usual, districts) > 0
+  claim result.has_its_share_expected(region)
+  claim result.districts == old districts
+  claim result.population == total_of(region.populations, result.districts)
+  claim result.signatures == total_of(region.signatures, result.districts)
+
   usual = districts.sum(district => region.usual[district])
   Cluster {
     population: districts.sum(district => region.populations[district]),

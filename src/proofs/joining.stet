@@ -100,3 +100,97 @@ proof fn touching_groups_are_sound(region: Region, options: Options, a: [Int], a
     == total_of(region.signatures, a) + total_of(region.signatures, b)
   prove total_of(region.usual, a + b) == total_of(region.usual, a) + total_of(region.usual, b)
 }
+
+// Each of these districts that `member` touches is in no part, or has a number, or is in a part
+// that has too many people to join a cluster with this population.
+spec fn has_no_room_for(
+  region: Region,
+  options: Options,
+  parts: Findings,
+  numbers: [Int],
+  population: Int,
+  member: Int,
+  others: [Int],
+) -> Bool {
+  every other in others {
+    if touches(region, member, other)
+        and numbers.get(other) == 0
+        and parts.clusters.get((parts.numbers.get(other) else 0) - 1) is some(left) {
+      population + left.population > options.population_limit
+    }
+  }
+}
+
+spec fn is_full(
+  region: Region,
+  options: Options,
+  parts: Findings,
+  numbers: [Int],
+  group: [Int],
+) -> Bool {
+  opaque
+
+  population = total_of(region.populations, group)
+  every member in group {
+    0 <= member < region.size()
+      and has_no_room_for(
+        region,
+        options,
+        parts,
+        numbers,
+        population,
+        member,
+        region.neighbors[member],
+      )
+  }
+}
+
+proof fn fewer_districts_total_less(counts: [Int], fewer: [Int], more: [Int]) {
+  require has_no_repeats(fewer),
+    has_no_repeats(more),
+    every district in fewer { more.has(district) }
+  require every district in more { 0 <= district < counts.size }
+  require every count in counts { count >= 0 }
+  claim total_of(counts, fewer) <= total_of(counts, more)
+
+  counts_each_once(counts, fewer)
+  counts_each_once(counts, more)
+}
+
+// An earlier cluster had no room for the part that it touches, so it has none for this whole
+// cluster.
+proof fn one_more_is_joined(
+  region: Region,
+  options: Options,
+  parts: Findings,
+  before: [Int],
+  after: [Int],
+  clusters: [Cluster],
+  cluster: Cluster,
+) {
+  require are_sound(region, options, parts), cluster.is_sound(region, options)
+  require every each in clusters { each.is_sound(region, options) }
+  require joins_all_that_fit(region, options, clusters)
+  require every each in clusters { is_full(region, options, parts, before, each.districts) }
+  require numbers_match(before, clusters)
+  require is_gathered(parts.numbers, before, after, cluster.districts, clusters.size + 1)
+  require splits_no_part(parts.numbers, after)
+  claim joins_all_that_fit(region, options, clusters + [cluster])
+  claim every each in clusters { is_full(region, options, parts, after, each.districts) }
+
+  prove every district in cluster.districts {
+    parts.clusters[parts.numbers[district] - 1].population <= cluster.population
+  } by {
+    fewer_districts_total_less(
+      region.populations,
+      parts.clusters[parts.numbers[district] - 1].districts,
+      cluster.districts,
+    )
+  }
+
+  prove every each in clusters {
+    if groups_touch(region, each.districts, cluster.districts) {
+      each.population + cluster.population > options.population_limit
+    }
+  }
+}
