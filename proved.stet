@@ -2,7 +2,7 @@
 
 import ./petition { Problem, find_clusters }
 import ./src/clusters { Findings, Options, agree_on_figures, figures_ignore_the_least_excess }
-import ./src/joining { follow_their_strongest, marks_the_same, splits_no_part }
+import ./src/joining { follow_their_strongest, keeps_lone_parts, marks_the_same, splits_no_part }
 import ./src/region { Districts, Region, populations_are_the_default_usual }
 import ./src/score { is_ceiling_safe }
 
@@ -73,4 +73,5 @@ pub proof fn joining_only_joins_the_parts(
   claim marks_the_same(parts.numbers, joined.numbers)
   claim splits_no_part(parts.numbers, joined.numbers)
   claim follow_their_strongest(parts, joined.clusters)
+  claim keeps_lone_parts(Region(districts, usual_signatures), parts.clusters, joined.clusters)
 }

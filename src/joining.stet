@@ -73,6 +73,24 @@ pub spec fn joins_all_that_fit(region: Region, options: Options, clusters: [Clus
   }
 }
 
+// A part that touches no other is one of the clusters, in every field.
+pub spec fn keeps_lone_parts(region: Region, parts: [Cluster], clusters: [Cluster]) -> Bool {
+  opaque
+
+  every at, lone in parts {
+    if touches_no_other(region, parts, at) {
+      any cluster in clusters { identical(cluster, lone) }
+    }
+  }
+}
+
+spec fn touches_no_other(region: Region, parts: [Cluster], at: Int) -> Bool {
+  lone = parts.get(at) else return false
+  every other_at, other in parts {
+    other_at == at or not groups_touch(region, lone.districts, other.districts)
+  }
+}
+
 spec fn groups_touch(region: Region, first: [Int], second: [Int]) -> Bool {
   any a in first {
     any b in second { touches(region, a, b) }
@@ -89,11 +107,13 @@ spec fn touches(region: Region, a: Int, b: Int) -> Bool {
 // Each part that no stronger one has taken in starts a cluster.
 pub fn join_parts(region: Region, options: Options, parts: Findings) -> Findings {
   proved require are_sound(region, options, parts)
+  proved require every each in parts.clusters { each.has_its_share_expected(region) }
   claim are_sound(region, options, result)
   claim marks_the_same(parts.numbers, result.numbers)
   claim splits_no_part(parts.numbers, result.numbers)
   claim follow_their_strongest(parts, result.clusters)
   claim joins_all_that_fit(region, options, result.clusters)
+  claim keeps_lone_parts(region, parts.clusters, result.clusters)
   claim every cluster in result.clusters { cluster.has_its_share_expected(region) }
 
   var clusters = List<Cluster>(), numbers = List.filled(region.size(), 0)
@@ -125,7 +145,9 @@ pub fn join_parts(region: Region, options: Options, parts: Findings) -> Findings
     clusters.push(cluster)
   }
 
-  Findings { clusters, numbers }
+  joined = Findings { clusters, numbers }
+  proof lone_parts_are_kept(region, options, parts, joined)
+  joined
 }
 
 // Gives `number` to the districts of `strongest`, and to those of the parts that it takes in, and

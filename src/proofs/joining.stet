@@ -194,3 +194,61 @@ proof fn one_more_is_joined(
     }
   }
 }
+
+// A connected group of marked districts can't reach beyond a part that touches no other.
+proof fn stays_in_a_lone_part(region: Region, parts: Findings, at: Int, group: [Int]) {
+  require numbers_match(parts.numbers, parts.clusters), 0 <= at < parts.clusters.size
+  require touches_no_other(region, parts.clusters, at), is_connected(region, group)
+  require every district in group { parts.numbers.get(district) is some(number) and number != 0 }
+  require any district in group { parts.clusters[at].districts.has(district) }
+  claim every district in group { parts.clusters[at].districts.has(district) }
+
+  lone = parts.clusters[at].districts
+  prove every a in group {
+    every b in group {
+      if lone.has(a) and touches(region, a, b) { lone.has(b) }
+    }
+  } by {
+    other = parts.clusters[parts.numbers[b] - 1].districts
+    prove other.has(b)
+    prove groups_touch(region, lone, other)
+  }
+
+  all_or_none_are_reached(region, group, lone)
+}
+
+proof fn nothing_follows(start: [Int], group: [Int]) {
+  require start.is_prefix_of(group),
+    has_no_repeats(group),
+    every district in group { start.has(district) }
+  claim group == start
+
+  prove if start.size < group.size { start.has(group[start.size]) }
+}
+
+proof fn lone_parts_are_kept(region: Region, options: Options, parts: Findings, joined: Findings) {
+  require are_sound(region, options, parts), are_sound(region, options, joined)
+  require every each in parts.clusters { each.has_its_share_expected(region) }
+  require every each in joined.clusters { each.has_its_share_expected(region) }
+  require marks_the_same(parts.numbers, joined.numbers),
+    follow_their_strongest(parts, joined.clusters)
+  claim keeps_lone_parts(region, parts.clusters, joined.clusters)
+
+  prove every at, lone in parts.clusters {
+    if touches_no_other(region, parts.clusters, at) {
+      any cluster in joined.clusters { identical(cluster, lone) }
+    }
+  } by {
+    cluster = joined.clusters[joined.numbers[lone.districts[0]] - 1]
+    prove cluster.is_sound(region, options) and cluster.districts.has(lone.districts[0])
+    prove every district in cluster.districts {
+      parts.numbers.get(district) is some(number) and number != 0
+    }
+
+    stays_in_a_lone_part(region, parts, at, cluster.districts)
+    prove first_part(parts, cluster) == at + 1
+    prove lone.districts.is_prefix_of(cluster.districts)
+    nothing_follows(lone.districts, cluster.districts)
+    prove identical(cluster, lone)
+  }
+}
