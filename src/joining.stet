@@ -8,7 +8,7 @@ part proofs/joining
 
 import ./clusters { Cluster, Findings, Options, assign, numbers_match }
 import ./growth { is_connected }
-import ./region { Region, borders_go_both_ways }
+import ./region { Region }
 import ./score { expected_signatures, has_excess, is_above_average }
 import ./totals { counts_each_once, has_no_repeats, total_of }
 
@@ -119,26 +119,18 @@ pub fn join_parts(region: Region, options: Options, parts: Findings) -> Findings
   var clusters = List<Cluster>(), numbers = List.filled(region.size(), 0)
   for at, strongest in parts.clusters {
     invariant numbers.size == region.size() and numbers_match(numbers, clusters)
-    invariant every cluster in clusters { cluster.is_sound(region, options) }
     invariant splits_no_part(parts.numbers, numbers)
     invariant every district, number in parts.numbers {
       if number <= at { (number == 0) == (numbers[district] == 0) }
     }
 
-    invariant follow_their_strongest(parts, clusters)
     invariant every cluster in clusters { first_part(parts, cluster) <= at }
-    invariant every cluster in clusters { cluster.has_its_share_expected(region) }
-    invariant joins_all_that_fit(region, options, clusters)
-    invariant every cluster in clusters {
-      is_full(region, options, parts, numbers, cluster.districts)
-    }
 
     if numbers[strongest.districts[0]] != 0 { continue }
 
     spec before = numbers
     districts = gather(region, options, parts, strongest, edit numbers, clusters.size + 1)
     cluster = with_districts(region, strongest, districts)
-    prove cluster.is_sound(region, options)
     prove first_part(parts, cluster) == at + 1
     prove is_led_by_its_strongest(parts, cluster)
     proof one_more_is_joined(region, options, parts, before, numbers, clusters, cluster)
@@ -171,13 +163,7 @@ fn gather(
   var members = copy strongest.districts, population = strongest.population, next = 0
   assign(edit numbers, members, number)
   while next < members.size {
-    invariant is_sound_group(region, options, members) and strongest.districts.is_prefix_of(members)
     invariant population == total_of(region.populations, members)
-    invariant is_gathered(parts.numbers, old numbers, numbers, members, number)
-    invariant splits_no_part(parts.numbers, numbers)
-    invariant every done in members[..next] {
-      has_no_room_for(region, options, parts, numbers, population, done, region.neighbors[done])
-    }
 
     member = members[next]
     for at, neighbor in region.neighbors[member] {

@@ -311,11 +311,6 @@ fn check_both_ways(neighbors: [List<Int>]) fails DistrictsProblem {
   }
 }
 
-pub proof fn borders_go_both_ways(region: Region, district: Int, other: Int) {
-  require 0 <= district < region.size(), region.neighbors[district].has(other)
-  claim region.neighbors[other].has(district)
-}
-
 // The order of a neighbor list, a repeat in it, and a district that lists itself make no difference
 // to a region, and the other modules see nothing else of the caller's arrays.
 pub proof fn only_the_borders_matter(

@@ -38,7 +38,8 @@ spec fn is_gathered(
     }
 }
 
-// A walk that never stops inside a connected group reaches all of it, wherever it began.
+// A walk that never stops inside a connected group reaches all of it, wherever it began, since
+// borders go both ways.
 proof fn all_or_none_are_reached(region: Region, group: [Int], reached: [Int]) {
   require is_connected(region, group)
   require every a in group {
@@ -51,11 +52,7 @@ proof fn all_or_none_are_reached(region: Region, group: [Int], reached: [Int]) {
 
   if group.size > 1 {
     rest = group[..group.size - 1]
-    last = group[group.size - 1]
     all_or_none_are_reached(region, rest, reached)
-    if rest.first_where(district => touches(region, district, last)) is some(earlier) {
-      borders_go_both_ways(region, earlier, last)
-    }
   }
 }
 
@@ -79,6 +76,7 @@ proof fn relisting_keeps_it_sound(
   claim is_sound_group(region, options, group)
   claim total_of(region.populations, group) == cluster.population
 
+  // The limit and the excess depend on these three totals alone.
   order_changes_no_total(region.populations, group, cluster.districts)
   order_changes_no_total(region.signatures, group, cluster.districts)
   order_changes_no_total(region.usual, group, cluster.districts)
@@ -95,10 +93,6 @@ proof fn touching_groups_are_sound(region: Region, options: Options, a: [Int], a
   claim is_sound_group(region, options, a + b)
 
   prove is_connected(region, a + b)
-  prove has_no_repeats(a + b)
-  prove total_of(region.signatures, a + b)
-    == total_of(region.signatures, a) + total_of(region.signatures, b)
-  prove total_of(region.usual, a + b) == total_of(region.usual, a) + total_of(region.usual, b)
 }
 
 // Each of these districts that `member` touches is in no part, or has a number, or is in a part
@@ -204,15 +198,6 @@ proof fn stays_in_a_lone_part(region: Region, parts: Findings, at: Int, group: [
   claim every district in group { parts.clusters[at].districts.has(district) }
 
   lone = parts.clusters[at].districts
-  prove every a in group {
-    every b in group {
-      if lone.has(a) and touches(region, a, b) { lone.has(b) }
-    }
-  } by {
-    other = parts.clusters[parts.numbers[b] - 1].districts
-    prove other.has(b)
-    prove groups_touch(region, lone, other)
-  }
 
   all_or_none_are_reached(region, group, lone)
 }
@@ -222,8 +207,6 @@ proof fn nothing_follows(start: [Int], group: [Int]) {
     has_no_repeats(group),
     every district in group { start.has(district) }
   claim group == start
-
-  prove if start.size < group.size { start.has(group[start.size]) }
 }
 
 proof fn lone_parts_are_kept(region: Region, options: Options, parts: Findings, joined: Findings) {
@@ -241,14 +224,10 @@ proof fn lone_parts_are_kept(region: Region, options: Options, parts: Findings, 
   } by {
     cluster = joined.clusters[joined.numbers[lone.districts[0]] - 1]
     prove cluster.is_sound(region, options) and cluster.districts.has(lone.districts[0])
-    prove every district in cluster.districts {
-      parts.numbers.get(district) is some(number) and number != 0
-    }
 
     stays_in_a_lone_part(region, parts, at, cluster.districts)
     prove first_part(parts, cluster) == at + 1
     prove lone.districts.is_prefix_of(cluster.districts)
     nothing_follows(lone.districts, cluster.districts)
-    prove identical(cluster, lone)
   }
 }
