@@ -19,9 +19,9 @@ The *parts* are the clusters that a scan reports when it isn't asked to join the
 4. Each random reallocation has exactly the real number of signatures, and is judged on the same
    candidates as the real signatures.
 5. A smoothed rate lies between the district's own rate and its local average.
-6. A reported cluster has more signatures than expected, by at least the least excess, and chance
-   would rarely produce any of its parts. No candidate that meets this is left out, unless it
-   overlaps a part that's at least as strong.
+6. A reported cluster has more signatures than expected, by at least the least excess, and each
+   of its parts is one that chance would rarely produce. No candidate that meets this is left out,
+   unless it overlaps a part that's at least as strong.
 7. The same districts, usual signatures, options and seed always give the same answer.
 8. Good input is never refused.
 9. On a map that has people, "no clusters" means that some district with people was looked at.

@@ -21,6 +21,8 @@ and finds connected groups of districts whose support chance would rarely produc
   alone.
 - **A least excess,** if you give one, is how many percent more signatures than expected a cluster
   needs. It keeps a large petition's small differences off the map, though they beat chance.
+- **Joining,** if you ask for it, reports clusters that touch as one, so that a long, thin area
+  isn't taken for several findings. It stops at the population limit.
 
 ## Limits
 - **A district over the population limit is never reported,** however strong it is. The limit is a
@@ -37,6 +39,9 @@ and finds connected groups of districts whose support chance would rarely produc
 - **Usual signatures are taken as exact,** so they should come from far more signatures than the
   petition has. Otherwise a district whose usual is low by luck looks strong.
 - The least excess is asked of a cluster as a whole, and some of its districts may fall short.
+- **An area that's over the population limit is still several clusters,** even with joining, so set
+  the limit to the largest area that you want shown as one. Joining marks no more districts, so one
+  that the scan left out of a thin area still cuts it in two.
 
 ## Build it and run the demo
 You need Stet, Go 1.22 or later, and a C compiler for cgo.
@@ -115,6 +120,33 @@ area can be reported in its place. The reallocations ignore it, so asking for mo
 group look less like chance. If nothing is enough, there are no clusters. Smoothing looks at neither
 of the two.
 
+### One area as one cluster
+Set `JoinTouching` to have clusters that touch reported as one. Here are the same five districts,
+with another petition:
+
+```go
+	districts.Signatures = []int64{1000, 150, 10, 0, 10}
+	districts.UsualSignatures = []int64{100, 200, 1000, 5, 1000}
+	options = petition.Options{PopulationLimit: 2000, Reallocations: 999, Significance: 0.05, Seed: 1}
+	options.JoinTouching = true
+	clusters, err = petition.FindClusters(districts, options, numbers)
+	if err != nil {
+		log.Fatal(err)
+	}
+	fmt.Println(numbers, clusters[0].Signatures) // [1 1 0 0 0] 1150, and [1 2 0 0 0] without joining
+```
+
+The scan finds its clusters as it always does. Those are the *parts*. Two parts touch if a district
+of one borders a district of the other, unless neither of those districts has people. Parts that
+touch become one cluster, and so does a chain of them. If a chain is over the population limit, its
+strongest part takes in the nearest ones that fit, and the rest are joined in the same way.
+
+A joined cluster's population, signatures and expected signatures are its districts' totals. **Its
+score and p-value are those of its strongest part. Only the parts were tested, so all that this page
+promises about candidates, scores and p-values is about the parts,** and not about the joined area.
+Clusters come in the order of their strongest parts, numbered from 1 with no gaps. Joining works
+with usual signatures and a least excess, or with neither.
+
 ### Time and memory
 A scan's time grows with the districts, the districts that fit in the limit, and the reallocations.
 With 999 reallocations on four cores, 650 districts with a limit of half the population take under
@@ -125,7 +157,8 @@ of 5%, that grid takes 13 s and not 9 s if 40% are empty. A call can't be cancel
 for each 128 reallocations, up to all of them or `STET_CORES`, and about 1 KB per district on each.
 
 ## What's proved
-These hold for every call that returns, with or without usual signatures and a least excess.
+These hold for every call that returns, with or without usual signatures, a least excess and
+joining. Without joining, each cluster is one part.
 - A call is accepted just when its input is good, and one that's refused fills in nothing.
 - If a scan of a map with people is accepted, some district with people is in a candidate.
 - The order of a neighbor list, a repeat in it, and a district that lists itself make no difference.
@@ -134,15 +167,20 @@ These hold for every call that returns, with or without usual signatures and a l
   The claim works both out from your arrays. A district with no people gets its local average.
 - Candidates grow from every district that fits the limit, nearest neighbors first, and stop only
   when no neighbor fits. Two districts that both have no people don't count as neighbors here.
-- Every reported cluster is one of those candidates. It's connected without any step from one empty
-  district to another, stays within the population limit, and shares no district with another. The
-  cluster numbers mark exactly its districts.
-- Its population and signatures are its districts' totals. Its expected signatures and score are
-  worked out from its signatures and its usual signatures, which are its people if none are given.
+- Every reported cluster is connected without any step from one empty district to another, stays
+  within the population limit, and shares no district with another. Each of its districts but the
+  first borders an earlier one, and the cluster numbers mark exactly those districts.
+- Its population and signatures are its districts' totals. Its expected signatures are worked out
+  from its usual signatures, which are its people if none are given.
 - It has more signatures than expected, by at least the least excess. The claim works that out from
   your arrays, with no rounding.
-- No candidate that has the least excess, and is apart from the earlier clusters, scores higher.
-- Its p-value is at most the significance, and at least 1 / (reallocations + 1).
+- Every part is a candidate, and its score is worked out from its signatures and its usual ones. No
+  candidate that has the least excess, and is apart from the earlier parts, scores higher.
+- A part's p-value is at most the significance, and at least 1 / (reallocations + 1).
+- Joining marks just the districts that the same scan does without it, and never splits a part. Two
+  of its clusters touch only if together they'd break the population limit.
+- A joined cluster has the score and p-value of its strongest part, and clusters come in the order
+  of those parts. A part that touches no other is reported as it is, apart from its number.
 - Each random reallocation has exactly the real number of signatures, and none where nobody lives.
   That goes for the rows of floats that the scan reads, too.
 - Usual signatures equal to the populations give just the answer that none do, whenever the
@@ -152,12 +190,12 @@ The scan of the reallocations skips the candidates that a cheap ceiling says can
 **That ceiling is only tested.** Given that it's right, these are proved as well:
 - A p-value counts the real map, and exactly those of the seed's reallocations that have a candidate
   as strong, whatever that candidate's excess.
-- A group that's reported by two scans which differ only in the least excess has the same score and
+- A part that's found by two scans which differ only in the least excess has the same score and
   p-value in both.
-- No significant candidate that has the least excess is left out, unless it overlaps a reported
-  cluster that's at least as strong. So a district that fits the limit, and by itself is significant
-  and has the least excess, is in a cluster. This says nothing of a connected group that isn't a
-  candidate, and most aren't.
+- No significant candidate that has the least excess is left out, unless it overlaps a part that's
+  at least as strong. So a district that fits the limit, and by itself is significant and has the
+  least excess, is in a cluster. This says nothing of a connected group that isn't a candidate, and
+  most aren't.
 
 The proofs assume that work on several cores gives a plain loop's result. They don't say that a call
 ends, or how long it takes.
@@ -170,6 +208,7 @@ ends, or how long it takes.
   alarms about as often as the significance says.
 - That on a map of 650 districts with four cities and a million signatures, usual signatures and a
   least excess together leave just the area that signed at twice its usual rate.
+- Which parts end up together when a chain is over the population limit.
 - That a seed repeats its answer on any number of cores, and its reallocations in later versions.
 - That a large grid with 65% of its districts empty is scanned about as fast as a full one.
 - How far a rate moves toward its local average.
@@ -179,6 +218,6 @@ ends, or how long it takes.
 ## What's checked at run time
 Each score is checked to be a number of at least 0. Smoothing is proved not to panic, and so are
 dealing and scanning the reallocations and finding each district's best candidate, apart from the
-checks in the score. Elsewhere in the scan, some indexes and sums rely on checks at run time. If a
-check fails, an allocation does, or the array to fill overlaps the input, Go gets an error and
-carries on.
+checks in the score. Elsewhere in the scan, and in joining, some indexes and sums rely on checks at
+run time. If a check fails, an allocation does, or the array to fill overlaps the input, Go gets an
+error and carries on.

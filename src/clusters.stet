@@ -35,7 +35,7 @@ pub data Cluster {
   signatures: Int,
   // The petition's total, times its share of the usual signatures.
   expected_signatures: F64,
-  // The log likelihood ratio.
+  // The log likelihood ratio. A joined cluster has its strongest part's score and p-value.
   score: F64,
   p_value: F64,
 }

@@ -54,7 +54,8 @@ type Options struct {
 	JoinTouching bool
 }
 
-// A Cluster is a connected group of districts with more signatures than expected.
+// A Cluster is a connected group of districts with more signatures than expected. If it was joined
+// from several parts, its Score and PValue are those of the strongest.
 type Cluster struct {
 	Districts          []int64 // Each but the first borders an earlier one.
 	Population         int64
