@@ -142,11 +142,11 @@ export fn find_clusters(
 
   // The claims name the region by its input. Without these steps, their search is long.
   prove identical(region, Region(districts, usual_signatures))
+  prove is_ceiling_safe(region) == is_ceiling_safe(Region(districts, usual_signatures))
   prove are_the_strongest(region, options, parts.clusters)
     == are_the_strongest(Region(districts, usual_signatures), options, parts.clusters)
   prove have_exact_p_values(region, options, parts.clusters)
     == have_exact_p_values(Region(districts, usual_signatures), options, parts.clusters)
-  prove is_ceiling_safe(region) == is_ceiling_safe(Region(districts, usual_signatures))
 
   findings = if join_touching { join_parts(region, options, parts) } else { parts }
   cluster_numbers.copy_from(findings.numbers)
