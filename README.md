@@ -39,9 +39,10 @@ and finds connected groups of districts whose support chance would rarely produc
 - **Usual signatures are taken as exact,** so they should come from far more signatures than the
   petition has. Otherwise a district whose usual is low by luck looks strong.
 - The least excess is asked of a cluster as a whole, and some of its districts may fall short.
-- **An area that's over the population limit is still several clusters,** even with joining, so set
-  the limit to the largest area that you want shown as one. Joining marks no more districts, so one
-  that the scan left out of a thin area still cuts it in two.
+- **An area that's over the population limit is still several clusters,** even with joining. The
+  weak districts that its clusters take in count too, and can double a thin area's population. So
+  set the limit well above the largest area that you want shown as one. Joining marks no more
+  districts, so one that the scan left out of a thin area still cuts it in two.
 
 ## Build it and run the demo
 You need Stet, Go 1.22 or later, and a C compiler for cgo.
@@ -158,52 +159,66 @@ for each 128 reallocations, up to all of them or `STET_CORES`, and about 1 KB pe
 
 ## What's proved
 These hold for every call that returns, with or without usual signatures, a least excess and
-joining. Without joining, each cluster is one part.
+joining. A *candidate* is a group at any stage of its growth from one district. A *part* is a cluster
+as the scan finds it, before any joining.
+
+The proofs don't cover the Go package. They take the formula for a score as given, and don't say
+that the reallocations are fair. Those three are only tested. They assume that work on several cores
+gives the same result as on one, and don't say that a call ends, or how long it takes.
+
+**Input**
 - A call is accepted just when its input is good, and one that's refused fills in nothing.
-- If a scan of a map with people is accepted, some district with people is in a candidate.
+- If a scan of a map with people is accepted, it looks at some district that has people.
 - The order of a neighbor list, a repeat in it, and a district that lists itself make no difference.
-  A call reads no clock, file or outside randomness.
+- If a scan is accepted without usual signatures, giving the populations as the usual signatures
+  changes nothing in its answer.
+- A call reads no clock, file or outside randomness.
+
+**Smoothing**
 - A smoothed rate lies between the district's own rate and its local average, even after rounding.
-  The claim works both out from your arrays. A district with no people gets its local average.
+  A district with no people gets its local average.
+
+**Every reported cluster, joined or not**
+- It's connected without any step from one empty district to another, stays within the population
+  limit, and shares no district with another.
+- Each of its districts but the first borders an earlier one, and its number marks exactly those
+  districts.
+- Its population and signatures are its districts' totals. Its expected signatures are the
+  petition's total times its share of the usual signatures, or of the people if none are given.
+- It has more signatures than expected, by at least the least excess, with no rounding.
+
+**The scan**
 - Candidates grow from every district that fits the limit, nearest neighbors first, and stop only
   when no neighbor fits. Two districts that both have no people don't count as neighbors here.
-- Every reported cluster is connected without any step from one empty district to another, stays
-  within the population limit, and shares no district with another. Each of its districts but the
-  first borders an earlier one, and the cluster numbers mark exactly those districts.
-- Its population and signatures are its districts' totals. Its expected signatures are worked out
-  from its usual signatures, which are its people if none are given.
-- It has more signatures than expected, by at least the least excess. The claim works that out from
-  your arrays, with no rounding.
-- Every part is a candidate, and its score is worked out from its signatures and its usual ones. No
-  candidate that has the least excess, and is apart from the earlier parts, scores higher.
+- Every part is a candidate, and has that candidate's score. It's the strongest of the candidates
+  that have the least excess and overlap no earlier part.
 - A part's p-value is at most the significance, and at least 1 / (reallocations + 1).
-- Joining marks just the districts that the same scan does without it, and never splits a part. Two
-  of its clusters touch only if together they'd break the population limit.
+- Each random reallocation has exactly the real number of signatures, and none where nobody lives.
+
+**Joining**
+- It marks just the districts that the same scan does without it, and never splits a part.
+- Two of its clusters touch only if together they'd break the population limit.
 - A joined cluster has the score and p-value of its strongest part, and clusters come in the order
   of those parts. A part that touches no other is reported as it is, apart from its number.
-- Each random reallocation has exactly the real number of signatures, and none where nobody lives.
-  That goes for the rows of floats that the scan reads, too.
-- Usual signatures equal to the populations give just the answer that none do, whenever the
-  scan with none is accepted.
 
-The scan of the reallocations skips the candidates that a cheap ceiling says can't set a record.
-**That ceiling is only tested.** Given that it's right, these are proved as well:
-- A p-value counts the real map, and exactly those of the seed's reallocations that have a candidate
-  as strong, whatever that candidate's excess.
-- A part that's found by two scans which differ only in the least excess has the same score and
-  p-value in both.
+**P-values, and what's left out**
+
+To save time, the scan of a reallocation skips any candidate that a quick upper bound, the *ceiling*,
+says can't be the strongest. **The ceiling is only tested,** and these are proved only if it's right:
+- A part's p-value is the share of maps that have a candidate as strong, whatever that candidate's
+  excess. The maps are the real one and the seed's reallocations.
+- If two scans differ only in the least excess, a part that both find has the same score and p-value
+  in both.
 - No significant candidate that has the least excess is left out, unless it overlaps a part that's
   at least as strong. So a district that fits the limit, and by itself is significant and has the
   least excess, is in a cluster. This says nothing of a connected group that isn't a candidate, and
   most aren't.
 
-The proofs assume that work on several cores gives a plain loop's result. They don't say that a call
-ends, or how long it takes.
-
 ## What's only tested
-- That the score is Kulldorff's ratio. The proofs take the library's formula as given, and the tests
-  compare whole answers with a plain scan that has its own growth and score.
-- That the ceiling never rules out a record, and that it rules out nearly everything else.
+- That the score is Kulldorff's ratio. The tests compare whole answers with a plain scan that has
+  its own growth and score.
+- That the ceiling never skips a reallocation's strongest candidate, and that it skips nearly all
+  the others.
 - That reallocations follow the usual signatures or the populations, and that noise raises false
   alarms about as often as the significance says.
 - That on a map of 650 districts with four cities and a million signatures, usual signatures and a
