@@ -50,3 +50,64 @@ reallocations, a significance of 0.01 and seed 1.
    20, 20, with no people in the second and third, give two clusters.
 10. **A service that uses `go mod vendor` doesn't build,** since `lib/petition.h` isn't copied. The
     way that README.md gives works.
+
+## 2027-01-09, at 7ee1737, a second review: no bug found
+
+### What I tried
+I looked where the first review didn't, with a release build and callers that aren't committed.
+- Arrays inside structs and globals, side by side in one buffer, and in read-only memory that ends
+  at a guard page. Builds with `-race`, `-asan`, cgocheck2, PIE and static linking. Scans under a
+  profiler, a flood of signals, constant collection and child processes. The answers were the same.
+- From C: threads that fail to start, odd values of `STET_CORES`, and valgrind, which found nothing.
+  The cluster numbers, scores and p-values were the same to the bit.
+- 100,000 small calls with one or two entries or options spoiled. Each refusal's reason was true,
+  and named a district that was at fault, if it named one.
+- 69 p-values on shuffled, irregular maps of up to 225 districts with very uneven populations,
+  against my own simulation that deals one signature at a time. All agreed within sampling error.
+- 2,000 seeds in a row, and seeds that differ only in their high bits, behave as independent. Seeds
+  that differ by 4 times 0x9e3779b97f4a7c15 give almost the same p-values, but each is still valid.
+- 30 million reallocations took 5 s, and 245,000 parts on 490,000 districts took under 9 s with 99,
+  joined or not. Small scans don't wait for a large one. A large one that starts while others are
+  running keeps about three of the four cores busy, even once they've ended.
+
+### For the owner to decide
+Each of these follows from the rules as they're written, and could hurt a user. The map and the
+options are as in the first review, unless the case says otherwise. **README.md's times don't hold
+for cases 1 and 2.**
+
+1. **Thinly peopled land makes a scan take minutes.** On a grid 200 wide and 175 high, give the
+   first 4,000 districts 10,000 people and 1,000 signatures each, and the rest 10 people and 1
+   signature. With a limit of 0.5% of the people, it took 145 s, where README.md says "a second or
+   two". It took 0.3 s with the rest empty, and 11 s with about as many city districts in twelve
+   blocks. I don't call it a bug, since 20,000 districts fit that limit, and README.md says that
+   the time grows with those.
+2. **A numbering that ignores geography, such as an alphabetical one, triples the time.** That grid,
+   with about equal populations and a limit of 5%, took 13 s row by row, and 37 to 42 s shuffled.
+   README.md says 9 to 17 s.
+3. **A very strong area hides other strong ones.** Take 100 districts with 5 signatures each, but 60
+   in district 70, which is a cluster with p = 0.001. Put 500 in each of 10 to 19, and district
+   70 is no longer marked, though it signs at 12 times the rate of all the other unmarked ones.
+4. **A weak area makes the rest of the map strong.** Take 100 districts with 500 signatures each, but
+   none in the last ten, as if their counts hadn't come in. The other 90 are all marked, as five
+   clusters. A least excess of 50 leaves none.
+5. **One hamlet defeats the refusal of a limit that nobody fits.** Take README.md's five districts,
+   with signatures 90, 80, 10, 0, 10, and a limit of 50, meant as 50%. There are no clusters and no
+   error, though just 5 of 4,005 people were looked at. With 3 signatures in the hamlet, it's the
+   map's only cluster. Any map with a tiny district is open to this.
+6. **A cluster that takes in the sea can cost another coastal town its finding.** District 0 has no
+   people, and borders all of 1 to 30, which have 100 signatures each, but 200 in 1 and 2, and 145
+   in 21 and 22. The only cluster is 0, 1, 2. With the sea numbered last, the second town is a
+   cluster too, with p = 0.001.
+7. **Smoothing leaves extremes beside empty land.** With populations 1000, 0, 5, 0, 1000 and
+   signatures 10, 0, 1, 0, 10, the hamlet keeps its 20%. Without the empty districts it gets 1.7%.
+   With populations 1000, 2, 0, 0, 0 and signatures 10, 1, 0, 0, 0, the hamlet is steadied to 4.9%,
+   but the empty district beside it is shown at 50%.
+8. **Usual signatures from a few earlier petitions give false findings.** I drew pure noise on 25
+   rows of 26 districts, about 15 signatures each, with a significance of 0.05. Where the usual
+   signatures were a draw of the same size, all 200 maps had clusters, five on average. At 3 times
+   the size 90 did, at 10 times 22, and at 100 times 13. README.md asks for "far more", but gives
+   no figure, and the call is accepted.
+9. **A moor with one person in each district still links a town to a far hamlet.** Populations 1000,
+   1, 1, 1, 5, 1000, 1000, with signatures 90, 0, 0, 0, 2, 10, 10 and a limit of 1,500, give one
+   cluster of the first five. With 0 for each 1, that's the map that the ticket on empty land
+   called a fault.
